@@ -1,0 +1,25 @@
+# Notes
+
+## Open questions about the spec
+- **Whose weight is in "weighted demand"?** Here each client has a weight for each resource, and a
+  demand is divided by it. One weight for a client, or one for a resource, is a special case.
+- **How much of an overestimate comes back?** Recorded use is always corrected in full. The place
+  in the queue is given back only as far as the work that was still in flight. Otherwise a client
+  could overestimate on purpose, save up its turns and then shut the others out.
+- **Does waiting time include the waits between resources?** Here it doesn't. It runs from an
+  item's submission to its admission.
+- **Is an item charged alone?** Here it is, as in the memoryless form of dominant resource fair
+  queueing. A client that alternates disk-heavy and processor-heavy items pays for the peak of each.
+
+## Rules that must always hold
+1. The next item admitted is the waiting one with the earliest virtual start.
+2. My items are admitted in the order that I submitted them, each exactly once.
+3. An item costs me its largest weighted demand, and a wrong estimate never makes it cheaper.
+4. Being idle never builds up credit.
+5. After corrections, my recorded use of each resource is the ticks that I really consumed.
+6. Nobody can shut me out by giving wrong estimates.
+
+## Other rules
+- Of two items with the same virtual start, the one that was submitted first is admitted first.
+- When nothing is waiting or in flight, all debts are forgotten, and every client starts level.
+- An item that's estimated at no ticks and consumes none costs nothing.

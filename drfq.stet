@@ -1,0 +1,3 @@
+// Dominant resource fair queueing for a processor, a disk and a graphics engine.
+
+pub module
