@@ -1,0 +1,87 @@
+// The three resources, amounts of them, and what an amount costs in virtual time.
+
+// In the order that an item passes through them.
+pub type Resource = processor | disk | graphics
+
+// A length of time, in whatever unit the caller's clock counts.
+pub type Ticks = Size
+
+// The ticks that one item needs of each resource, or that it consumed.
+pub data Demand { processor: Ticks = 0, disk: Ticks = 0, graphics: Ticks = 0 }
+
+// The ticks of any number of items, whose sum may not fit in an Int.
+pub data Usage { processor: i128 = 0, disk: i128 = 0, graphics: i128 = 0 }
+
+// The limit keeps the rounding of a price below two parts in a million.
+pub type Weight = Int where 1 <= it <= 1 << 20
+
+// A client's entitlement to each resource. With twice the weight, a tick costs it half as much.
+pub data Weights { processor: Weight = 1, disk: Weight = 1, graphics: Weight = 1 }
+
+pub fn Weights.all(weight: Weight) -> Weights {
+  Weights { processor: weight, disk: weight, graphics: weight }
+}
+
+// It's wide enough to count 2^87 ticks, so a clock never has to wrap or be reset.
+pub type VirtualTime = i128
+
+// What one tick costs at a weight of 1. Every weight up to 16 and every power of two divides it.
+pub const virtual_tick = 720_720 << 20
+
+type Price = Int where 1 <= it <= virtual_tick
+
+// What a tick of each resource costs a client. Dividing once, here, keeps division out of dispatch.
+pub data Prices { processor: Price, disk: Price, graphics: Price }
+
+pub fn Prices.new(weights: Weights) -> Prices {
+  claim result.processor == virtual_tick / weights.processor
+  claim result.disk == virtual_tick / weights.disk
+  claim result.graphics == virtual_tick / weights.graphics
+
+  Prices {
+    processor: virtual_tick / weights.processor,
+    disk: virtual_tick / weights.disk,
+    graphics: virtual_tick / weights.graphics,
+  }
+}
+
+// Returns the largest weighted demand.
+pub fn Prices.charge(self, demand: Demand) -> VirtualTime {
+  spec costs = [demand.processor * @processor, demand.disk * @disk, demand.graphics * @graphics]
+
+  claim costs.has(result) and every cost in costs { cost <= result }
+  claim result >= 0
+
+  processor = i128(demand.processor) * @processor
+  disk = i128(demand.disk) * @disk
+  graphics = i128(demand.graphics) * @graphics
+  max(processor, max(disk, graphics))
+}
+
+// Returns the resource with the largest weighted use, or the earliest of those that tie.
+pub fn Prices.bottleneck(self, used: Usage) -> Resource? {
+  claim (result is none) == (used == Usage {})
+  claim if result is some(bottleneck) {
+    every other: Resource { @cost_of(used, other) <= @cost_of(used, bottleneck) }
+  }
+
+  if used == Usage {} { return none }
+  processor = used.processor * @processor
+  disk = used.disk * @disk
+  graphics = used.graphics * @graphics
+  if processor >= max(disk, graphics) {
+    :processor
+  } else if disk >= graphics {
+    :disk
+  } else {
+    :graphics
+  }
+}
+
+pub spec fn Prices.cost_of(self, used: Usage, resource: Resource) -> Int {
+  match resource {
+    :processor => used.processor * @processor
+    :disk => used.disk * @disk
+    :graphics => used.graphics * @graphics
+  }
+}

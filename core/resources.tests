@@ -1,0 +1,37 @@
+const even = Prices(Weights {})
+
+test "an item is charged for its largest demand alone" {
+  expect even.charge(Demand { processor: 9, disk: 2, graphics: 4 }) == 9 * virtual_tick
+  expect even.charge(Demand { processor: 1, disk: 7, graphics: 7 }) == 7 * virtual_tick
+  expect even.charge(Demand { graphics: 3 }) == 3 * virtual_tick
+  expect even.charge(Demand {}) == 0
+}
+
+test "a weight can change which demand is the largest" {
+  prices = Prices(Weights { disk: 4 })
+  expect prices.charge(Demand { processor: 3, disk: 8 }) == 3 * virtual_tick
+  expect prices.charge(Demand { processor: 3, disk: 16 }) == 4 * virtual_tick
+  expect prices.bottleneck(Usage { processor: 3, disk: 8 }) == :processor
+  expect prices.bottleneck(Usage { processor: 3, disk: 16 }) == :disk
+}
+
+test "small weights divide exactly" {
+  weight = each(1..17)
+  expect Prices(Weights.all(weight)).charge(Demand { disk: weight }) == virtual_tick
+}
+
+test "no weight is off by two parts in a million" (weight: Weight) {
+  error = virtual_tick - Prices(Weights.all(weight)).charge(Demand { disk: weight })
+  expect 0 <= error * 500_000 < virtual_tick
+}
+
+test "the largest demand can be charged" {
+  expect even.charge(Demand { graphics: 1 << 56 }) == i128(1 << 56) * virtual_tick
+}
+
+test "a tie for the bottleneck goes to the earlier resource, and no use has none" {
+  expect even.bottleneck(Usage { processor: 5, disk: 5, graphics: 5 }) == :processor
+  expect even.bottleneck(Usage { processor: 4, disk: 5, graphics: 5 }) == :disk
+  expect even.bottleneck(Usage { processor: 4, disk: 4, graphics: 5 }) == :graphics
+  expect even.bottleneck(Usage {}) is none
+}
