@@ -1,7 +1,12 @@
 // Dominant resource fair queueing for a processor, a disk and a graphics engine.
+//
+// Clients submit items with an estimate of what each will need. The scheduler says which to admit
+// next, and is told afterward what it really consumed. It reads no clock and runs nothing itself.
 
 pub module
 
+import ./core/account { Account }
+import ./core/lineup { Entry, Lineup }
 import ./core/resources
 
 pub type Resource = resources.Resource
@@ -11,3 +16,111 @@ pub type Usage = resources.Usage
 pub type Weight = resources.Weight
 pub type Weights = resources.Weights
 pub type VirtualTime = resources.VirtualTime
+
+// The most items that may be in flight, which means admitted and not yet completed.
+pub type Depth = Int where it >= 1
+
+// Clients are numbered from 0 as they're added. Use an id only with the scheduler that it came
+// from.
+pub type ClientId { pub readonly index: Size }
+
+pub ClientId is Equal
+
+// Stands for an item in flight. It can't be copied, so no item is corrected twice. Give it back to
+// the scheduler that it came from even if the item fails, or its place is never freed.
+pub unique type Ticket {
+  pub readonly client: ClientId,
+  pub readonly estimate: Demand,
+  pub readonly virtual_start: VirtualTime,
+}
+
+type Waiting<T: Owned> { item: T, estimate: Demand, number: Int }
+
+type Client<T: Owned> { account: Account, queue: Deque<Waiting<T>>, in_flight: Size = 0 }
+
+// T is the caller's own description of an item.
+pub type Scheduler<T: Owned> {
+  pub readonly depth: Depth,
+  pub readonly waiting: Size = 0,
+  pub readonly in_flight: Size = 0,
+
+  // Where a client that had nothing waiting joins. It's the latest virtual start that has been
+  // admitted, or the latest virtual finish once all work is done.
+  pub readonly virtual_time: VirtualTime = 0,
+
+  // The latest virtual start of a completed item. See Account.charge.
+  horizon: VirtualTime = 0,
+
+  // The latest virtual finish that has no estimate in it.
+  latest_finish: VirtualTime = 0,
+
+  next_number: Int = 0,
+  clients: List<Client<T>>,
+
+  // It has an entry for the first item of each queue that isn't empty.
+  lineup: Lineup,
+}
+
+// A depth of 3 lets all the resources work at once. A greater one keeps them busier when items
+// differ, and a smaller one gets a newcomer's item through sooner.
+pub fn Scheduler.new(depth: Depth) -> Scheduler<T> {
+  Scheduler { depth, clients: [], lineup: Lineup() }
+}
+
+pub fn Scheduler.add_client(edit self, weights: Weights = Weights {}) -> ClientId {
+  @clients.push(Client { account: Account(weights), queue: Deque() })
+  @lineup.add_client()
+  ClientId { index: @clients.size - 1 }
+}
+
+// Queues an item behind the client's earlier ones.
+pub fn Scheduler.submit(edit self, id: ClientId, take item: T, estimate: Demand) {
+  edit client = @clients[id.index]
+  number = @next_number
+  if client.queue.is_empty() {
+    client.account.wake(@virtual_time)
+    @lineup.insert(Entry { start: client.account.start, number, client: id.index })
+  }
+
+  client.queue.push_back(Waiting { item, estimate, number })
+  @next_number += 1
+  @waiting += 1
+}
+
+// Admits the waiting item with the earliest virtual start, and charges its estimate. Returns none
+// if nothing is waiting, or `depth` items are in flight.
+pub fn Scheduler.admit(edit self) -> (T, Ticket)? {
+  if @in_flight >= @depth { return none }
+  first = try @lineup.first()
+  edit client = @clients[first.client]
+  Waiting { item, estimate, .. } = client.queue.pop_front() else panic("an entry has an item")
+  client.account.charge(estimate, @horizon)
+  client.in_flight += 1
+  if client.queue.first() is some(next) {
+    @lineup.replace_first(Entry { ..first, start: client.account.start, number: next.number })
+  } else {
+    @lineup.remove_first()
+  }
+
+  @virtual_time = max(@virtual_time, first.start)
+  @waiting -= 1
+  @in_flight += 1
+  (item, Ticket { client: ClientId { index: first.client }, estimate, virtual_start: first.start })
+}
+
+// Corrects an item's estimate to the ticks that it consumed. Items may complete in any order.
+pub fn Scheduler.complete(edit self, take ticket: Ticket, actual: Demand) {
+  edit client = @clients[ticket.client.index]
+  estimated_start = client.account.start
+  client.account.correct(ticket.estimate, actual)
+  client.in_flight -= 1
+  start = client.account.start
+  if start != estimated_start and not client.queue.is_empty() {
+    @lineup.move(ticket.client.index, start)
+  }
+
+  if client.in_flight == 0 { @latest_finish = max(@latest_finish, start) }
+  @horizon = max(@horizon, ticket.virtual_start)
+  @in_flight -= 1
+  if @in_flight == 0 and @waiting == 0 { @virtual_time = max(@virtual_time, @latest_finish) }
+}

@@ -1,0 +1,67 @@
+// One client's virtual clock and recorded use. An item is charged its estimate when it's admitted,
+// and the charge is corrected when it completes.
+import ./resources { Demand, Prices, Usage, VirtualTime, Weights }
+
+pub type Account {
+  pub readonly prices: Prices,
+
+  // The virtual start of the client's next item.
+  pub readonly start: VirtualTime = 0,
+
+  // The virtual time at which the client last went from having nothing waiting to having something.
+  pub readonly woke_at: VirtualTime = 0,
+
+  // What its completed items consumed, plus the estimates of those in flight.
+  pub readonly used: Usage = Usage {},
+}
+  // No refund takes a client back into the time that it spent idle.
+  claim @start >= @woke_at
+
+pub fn Account.new(weights: Weights) -> Account {
+  claim result.prices == Prices(weights) and result.start == 0 and result.used == Usage {}
+
+  Account { prices: Prices(weights) }
+}
+
+// Brings a client that had nothing waiting up to the present. It keeps a debt, but no credit.
+pub fn Account.wake(edit self, virtual_time: VirtualTime) {
+  claim @start == max(old @start, virtual_time) and @woke_at == virtual_time
+  claim @used == old @used and @prices == old @prices
+
+  @start = max(@start, virtual_time)
+  @woke_at = virtual_time
+}
+
+// Charges for an item that's being admitted.
+//
+// `horizon` is the latest virtual start of any completed item. Only a refund can leave a client
+// behind it, and the client then gives up the difference. If it could keep it, it could
+// overestimate for an hour and then have the machine to itself.
+pub fn Account.charge(edit self, estimate: Demand, horizon: VirtualTime) {
+  claim @start == max(old @start, horizon) + @prices.charge(estimate)
+  claim is_adjusted(old @used, @used, estimate, Demand {})
+  claim @woke_at == old @woke_at and @prices == old @prices
+
+  @start = max(@start, horizon) + @prices.charge(estimate)
+  @used.processor += estimate.processor
+  @used.disk += estimate.disk
+  @used.graphics += estimate.graphics
+}
+
+// Replaces an item's estimate with what it consumed, which may lean on a different resource.
+pub fn Account.correct(edit self, estimate: Demand, actual: Demand) {
+  claim @start == max(old @start - @prices.charge(estimate) + @prices.charge(actual), @woke_at)
+  claim is_adjusted(old @used, @used, actual, estimate)
+  claim @woke_at == old @woke_at and @prices == old @prices
+
+  @start = max(@start + (@prices.charge(actual) - @prices.charge(estimate)), @woke_at)
+  @used.processor += actual.processor - estimate.processor
+  @used.disk += actual.disk - estimate.disk
+  @used.graphics += actual.graphics - estimate.graphics
+}
+
+pub spec fn is_adjusted(before: Usage, after: Usage, added: Demand, removed: Demand) -> Bool {
+  after.processor == before.processor + added.processor - removed.processor
+    and after.disk == before.disk + added.disk - removed.disk
+    and after.graphics == before.graphics + added.graphics - removed.graphics
+}
