@@ -17,6 +17,16 @@ pub type Weight = resources.Weight
 pub type Weights = resources.Weights
 pub type VirtualTime = resources.VirtualTime
 
+// A reading of the caller's clock, in ticks.
+pub type Time = Int where it >= 0
+
+// A call was given an earlier time than the one before it, and changed nothing.
+pub data ClockWentBack { latest: Time, given: Time }
+
+ClockWentBack is Shown {
+  fn text(self) -> Text { "the clock went back from {@latest} to {@given}" }
+}
+
 // The most items that may be in flight, which means admitted and not yet completed.
 pub type Depth = Int where it >= 1
 
@@ -32,11 +42,38 @@ pub unique type Ticket {
   pub readonly client: ClientId,
   pub readonly estimate: Demand,
   pub readonly virtual_start: VirtualTime,
+  pub readonly waited: Time,
 }
 
-type Waiting<T: Owned> { item: T, estimate: Demand, number: Int }
+pub data Report {
+  // What the completed items consumed, plus the estimates of those in flight.
+  used: Usage,
 
-type Client<T: Owned> { account: Account, queue: Deque<Waiting<T>>, in_flight: Size = 0 }
+  // The resource with the largest weighted use, or none if nothing has been used.
+  bottleneck: Resource?,
+
+  // The time from submission to admission, for the items that have been admitted.
+  total_wait: i128,
+  longest_wait: Time,
+
+  // When the oldest item that's still waiting was submitted.
+  waiting_since: Time?,
+
+  waiting: Size,
+  in_flight: Size,
+  completed: Int,
+}
+
+type Waiting<T: Owned> { item: T, estimate: Demand, number: Int, submitted_at: Time }
+
+type Client<T: Owned> {
+  account: Account,
+  queue: Deque<Waiting<T>>,
+  in_flight: Size = 0,
+  completed: Int = 0,
+  total_wait: i128 = 0,
+  longest_wait: Time = 0,
+}
 
 // T is the caller's own description of an item.
 pub type Scheduler<T: Owned> {
@@ -54,6 +91,7 @@ pub type Scheduler<T: Owned> {
   // The latest virtual finish that has no estimate in it.
   latest_finish: VirtualTime = 0,
 
+  time: Time = 0,
   next_number: Int = 0,
   clients: List<Client<T>>,
 
@@ -74,7 +112,9 @@ pub fn Scheduler.add_client(edit self, weights: Weights = Weights {}) -> ClientI
 }
 
 // Queues an item behind the client's earlier ones.
-pub fn Scheduler.submit(edit self, id: ClientId, take item: T, estimate: Demand) {
+pub fn Scheduler.submit(edit self, id: ClientId, take item: T, estimate: Demand, now: Time)
+    fails ClockWentBack {
+  @advance_clock(now)
   edit client = @clients[id.index]
   number = @next_number
   if client.queue.is_empty() {
@@ -82,20 +122,25 @@ pub fn Scheduler.submit(edit self, id: ClientId, take item: T, estimate: Demand)
     @lineup.insert(Entry { start: client.account.start, number, client: id.index })
   }
 
-  client.queue.push_back(Waiting { item, estimate, number })
+  client.queue.push_back(Waiting { item, estimate, number, submitted_at: now })
   @next_number += 1
   @waiting += 1
 }
 
 // Admits the waiting item with the earliest virtual start, and charges its estimate. Returns none
 // if nothing is waiting, or `depth` items are in flight.
-pub fn Scheduler.admit(edit self) -> (T, Ticket)? {
+pub fn Scheduler.admit(edit self, now: Time) -> (T, Ticket)? fails ClockWentBack {
+  @advance_clock(now)
   if @in_flight >= @depth { return none }
   first = try @lineup.first()
   edit client = @clients[first.client]
-  Waiting { item, estimate, .. } = client.queue.pop_front() else panic("an entry has an item")
+  Waiting { item, estimate, submitted_at, .. } =
+    client.queue.pop_front() else panic("an entry has an item")
   client.account.charge(estimate, @horizon)
   client.in_flight += 1
+  waited = now - submitted_at
+  client.total_wait += waited
+  client.longest_wait = max(client.longest_wait, waited)
   if client.queue.first() is some(next) {
     @lineup.replace_first(Entry { ..first, start: client.account.start, number: next.number })
   } else {
@@ -105,7 +150,8 @@ pub fn Scheduler.admit(edit self) -> (T, Ticket)? {
   @virtual_time = max(@virtual_time, first.start)
   @waiting -= 1
   @in_flight += 1
-  (item, Ticket { client: ClientId { index: first.client }, estimate, virtual_start: first.start })
+  id = ClientId { index: first.client }
+  (item, Ticket { client: id, estimate, virtual_start: first.start, waited })
 }
 
 // Corrects an item's estimate to the ticks that it consumed. Items may complete in any order.
@@ -114,6 +160,7 @@ pub fn Scheduler.complete(edit self, take ticket: Ticket, actual: Demand) {
   estimated_start = client.account.start
   client.account.correct(ticket.estimate, actual)
   client.in_flight -= 1
+  client.completed += 1
   start = client.account.start
   if start != estimated_start and not client.queue.is_empty() {
     @lineup.move(ticket.client.index, start)
@@ -123,4 +170,23 @@ pub fn Scheduler.complete(edit self, take ticket: Ticket, actual: Demand) {
   @horizon = max(@horizon, ticket.virtual_start)
   @in_flight -= 1
   if @in_flight == 0 and @waiting == 0 { @virtual_time = max(@virtual_time, @latest_finish) }
+}
+
+pub fn Scheduler.report(self, id: ClientId) -> Report {
+  client = @clients[id.index]
+  Report {
+    used: client.account.used,
+    bottleneck: client.account.prices.bottleneck(client.account.used),
+    total_wait: client.total_wait,
+    longest_wait: client.longest_wait,
+    waiting_since: client.queue.first()?.submitted_at,
+    waiting: client.queue.size,
+    in_flight: client.in_flight,
+    completed: client.completed,
+  }
+}
+
+fn Scheduler.advance_clock(edit self, now: Time) {
+  if now < @time { fail ClockWentBack { latest: @time, given: now } }
+  @time = now
 }

@@ -5,14 +5,14 @@ fn Scheduler.submit_many<T: Owned + Copy>(
   count: Size,
   estimate: Demand,
 ) {
-  for _ in 0..count { @submit(id, item, estimate) }
+  for _ in 0..count { @submit(id, item, estimate, 0) }
 }
 
 // Admits items one at a time, completes each as estimated, and joins their names.
 fn run(edit scheduler: Scheduler<Text>, count: Size) -> Text {
   var order = ""
   for _ in 0..count {
-    (name, ticket) = scheduler.admit() else break
+    (name, ticket) = scheduler.admit(0) else break
     order.add(name)
     actual = ticket.estimate
     scheduler.complete(ticket, actual)
@@ -39,21 +39,21 @@ test "twice the weight gets twice the turns" {
 test "a client's small item doesn't pass its large one" {
   var scheduler = Scheduler<Text>.new(1)
   ann = scheduler.add_client()
-  scheduler.submit(ann, "1", Demand { disk: 900 })
-  scheduler.submit(ann, "2", Demand { disk: 1 })
-  scheduler.submit(ann, "3", Demand {})
+  scheduler.submit(ann, "1", Demand { disk: 900 }, 0)
+  scheduler.submit(ann, "2", Demand { disk: 1 }, 0)
+  scheduler.submit(ann, "3", Demand {}, 0)
   expect run(edit scheduler, 9) == "123"
 }
 
 test "no more than the depth is in flight" {
   var scheduler = Scheduler<Text>.new(2)
-  expect scheduler.admit() is none
+  expect scheduler.admit(0) is none
   scheduler.submit_many(scheduler.add_client(), "a", 3, Demand { disk: 1 })
-  (_, ticket) = scheduler.admit() else panic("there's room")
-  expect scheduler.admit() is not none
-  expect scheduler.admit() is none
+  (_, ticket) = scheduler.admit(0) else panic("there's room")
+  expect scheduler.admit(0) is not none
+  expect scheduler.admit(0) is none
   scheduler.complete(ticket, Demand {})
-  expect scheduler.admit() is not none
+  expect scheduler.admit(0) is not none
 }
 
 test "a client that was idle only takes turns when it comes back" {
@@ -68,7 +68,7 @@ test "a client that was idle only takes turns when it comes back" {
 test "a debt is forgotten once all work is done" {
   var scheduler = Scheduler<Text>.new(1)
   (ann, bo) = (scheduler.add_client(), scheduler.add_client())
-  scheduler.submit(ann, "a", Demand { disk: 1000 })
+  scheduler.submit(ann, "a", Demand { disk: 1000 }, 0)
   _ = run(edit scheduler, 1)
   scheduler.submit_many(ann, "a", 3, Demand { disk: 1 })
   scheduler.submit_many(bo, "b", 3, Demand { disk: 1 })
@@ -79,10 +79,62 @@ test "an underestimate is paid for, and an overestimate is refunded" {
   (estimate, actual, order) = each((1, 4, "bbbbab"), (100, 1, "bababa"))
   var scheduler = Scheduler<Text>.new(1)
   (ann, bo) = (scheduler.add_client(), scheduler.add_client())
-  scheduler.submit(ann, "a", Demand { disk: estimate })
+  scheduler.submit(ann, "a", Demand { disk: estimate }, 0)
   scheduler.submit_many(ann, "a", 9, Demand { disk: 1 })
   scheduler.submit_many(bo, "b", 9, Demand { disk: 1 })
-  (_, ticket) = scheduler.admit() else panic("there's room")
+  (_, ticket) = scheduler.admit(0) else panic("there's room")
   scheduler.complete(ticket, Demand { graphics: actual })
   expect run(edit scheduler, 6) == order
+}
+
+test "a report follows an item from waiting to completed" {
+  var scheduler = Scheduler<Text>.new(3)
+  ann = scheduler.add_client()
+  expect scheduler.report(ann).bottleneck is none
+  for now in [10, 14, 19] {
+    scheduler.submit(ann, "a", Demand { processor: 6, disk: 2 }, now)
+  }
+
+  (_, first) = scheduler.admit(20) else panic("there's room")
+  (_, second) = scheduler.admit(21) else panic("there's room")
+  expect first.waited == 10 and second.waited == 7
+  expect scheduler.report(ann).used == Usage { processor: 12, disk: 4 }
+  expect scheduler.report(ann).bottleneck == :processor
+
+  scheduler.complete(second, Demand { processor: 1, graphics: 30 })
+  scheduler.complete(first, Demand { disk: 9 })
+  expect scheduler.report(ann) == Report {
+    used: Usage { processor: 1, disk: 9, graphics: 30 },
+    bottleneck: :graphics,
+    total_wait: 17,
+    longest_wait: 10,
+    waiting_since: 19,
+    waiting: 1,
+    in_flight: 0,
+    completed: 2,
+  }
+}
+
+test "a clock that goes back is refused, and nothing changes" {
+  var scheduler = Scheduler<Text>.new(1)
+  ann = scheduler.add_client()
+  scheduler.submit(ann, "a", Demand { disk: 1 }, 9)
+  before = scheduler.report(ann)
+  expect scheduler.submit(ann, "b", Demand {}, 8) fails ClockWentBack { latest: 9, given: 8 }
+  expect scheduler.admit(3) fails ClockWentBack { latest: 9, given: 3 }
+  expect scheduler.report(ann) == before
+  expect "{ClockWentBack { latest: 9, given: 3 }}" == "the clock went back from 9 to 3"
+}
+
+test "totals beyond an Int stay exact" {
+  var scheduler = Scheduler<Text>.new(1)
+  ann = scheduler.add_client()
+  scheduler.submit_many(ann, "a", 1000, Demand { graphics: 1 << 56 })
+  while scheduler.admit(Int.max_value()) is some((_, ticket)) {
+    scheduler.complete(ticket, Demand { disk: 1 << 56 })
+  }
+
+  report = scheduler.report(ann)
+  expect report.used == Usage { disk: i128(1 << 56) * 1000 } and report.bottleneck == :disk
+  expect report.total_wait == i128(Int.max_value()) * 1000
 }
