@@ -1,0 +1,173 @@
+// Compares the scheduler with a plain version, which keeps every item that it was ever given in one
+// list, and searches or adds up that list for each answer.
+import drfq { ClientId, Demand, Report, Resource, Scheduler, Ticket, Usage, Weights }
+import random
+
+type Status = waiting | in_flight | completed
+
+data Item {
+  client: Size,
+  // The estimate, until the item completes.
+  demand: Demand,
+  submitted_at: Int,
+  status: Status = :waiting,
+  start: i128 = 0,
+  waited: Int = 0,
+}
+
+data PlainClient { weights: Weights, finish: i128 = 0, woke_at: i128 = 0 }
+
+type Plain { depth: Int, clients: List<PlainClient>, items: List<Item> = [], drained_at: i128 = 0 }
+
+fn weighted(weights: Weights, demand: Demand) -> List<i128> {
+  parts = [
+    (demand.processor, weights.processor),
+    (demand.disk, weights.disk),
+    (demand.graphics, weights.graphics),
+  ]
+
+  parts.map(((ticks, weight)) => i128(ticks) * (720_720 * 1_048_576 / weight))
+}
+
+fn largest(numbers: [i128]) -> i128 { numbers.max() else 0 }
+
+fn Plain.count(self, status: Status) -> Int { @items.count(item => item.status == status) }
+
+fn Plain.virtual_time(self) -> i128 { max(@drained_at, largest(@items.map(item => item.start))) }
+
+fn Plain.submit(edit self, client: Size, estimate: Demand, now: Int) {
+  if not @items.any(item => item.client == client and item.status == :waiting) {
+    @clients[client].woke_at = @virtual_time()
+    @clients[client].finish = max(@clients[client].finish, @virtual_time())
+  }
+
+  @items.push(Item { client, demand: estimate, submitted_at: now })
+}
+
+// Returns the item's position in the list.
+fn Plain.admit(edit self, now: Int) -> Int? {
+  if @count(:in_flight) == @depth { return none }
+  var candidates = List<(i128, Int)>()
+  for at, item in @items {
+    if item.status == :waiting { candidates.push((@clients[item.client].finish, at)) }
+  }
+
+  (start, chosen) = try candidates.min()
+  horizon = largest(@items.filter(item => item.status == :completed).map(item => item.start))
+  item = @items[chosen]
+  edit client = @clients[item.client]
+  client.finish = max(start, horizon) + largest(weighted(client.weights, item.demand))
+  @items[chosen] = Item { ..item, status: :in_flight, start, waited: now - item.submitted_at }
+  chosen
+}
+
+fn Plain.complete(edit self, at: Int, actual: Demand) {
+  edit item = @items[at]
+  edit client = @clients[item.client]
+  client.finish -= largest(weighted(client.weights, item.demand))
+  client.finish += largest(weighted(client.weights, actual))
+  client.finish = max(client.finish, client.woke_at)
+  item.demand = actual
+  item.status = :completed
+  if @count(:completed) == @items.size { @drained_at = largest(@clients.map(each => each.finish)) }
+}
+
+fn Plain.report(self, client: Size) -> Report {
+  own = @items.filter(item => item.client == client)
+  admitted = own.filter(item => item.status != :waiting)
+  used = Demand {
+    processor: admitted.sum(item => item.demand.processor),
+    disk: admitted.sum(item => item.demand.disk),
+    graphics: admitted.sum(item => item.demand.graphics),
+  }
+
+  costs = weighted(@clients[client].weights, used)
+  Report {
+    used: Usage { processor: used.processor, disk: used.disk, graphics: used.graphics },
+    bottleneck: costs.find_where(cost => 0 < cost == largest(costs)).map(at => Resource.all[at]),
+    total_wait: admitted.sum(item => item.waited),
+    longest_wait: admitted.map(item => item.waited).max() else 0,
+    waiting_since: own.first_where(item => item.status == :waiting)?.submitted_at,
+    waiting: own.size - admitted.size,
+    in_flight: own.count(item => item.status == :in_flight),
+    completed: own.count(item => item.status == :completed),
+  }
+}
+
+// A step's first number picks a client, or an item in flight.
+type Step = submit(u8, [u8; 3]) | admit | complete(u8, [u8; 3]) | wait(u8)
+
+fn demand_of(ticks: [u8; 3]) -> Demand {
+  Demand { processor: ticks[0], disk: ticks[1], graphics: ticks[2] }
+}
+
+fn compare(depth: Int, weights: [Weights], steps: [Step]) {
+  var scheduler = Scheduler<Int>.new(depth), ids = List<ClientId>()
+  for each_weights in weights { ids.push(scheduler.add_client(each_weights)) }
+  var plain = Plain {
+    depth,
+    clients: weights.map(each_weights => PlainClient { weights: each_weights }),
+  }
+
+  var flying = List<(Int, Ticket)>(), now = 0
+  for step in steps {
+    match step {
+      :submit(pick, estimate) => {
+        scheduler.submit(ids[pick % ids.size], plain.items.size, demand_of(estimate), now)
+        plain.submit(pick % ids.size, demand_of(estimate), now)
+      }
+      :admit => if plain.admit(now) is some(expected) {
+        (at, ticket) = scheduler.admit(now) else panic("the plain version admitted {expected}")
+        item = plain.items[expected]
+        expect at == expected and ticket.client == ids[item.client]
+        expect ticket.estimate == item.demand and ticket.waited == item.waited
+        expect ticket.virtual_start == item.start
+        flying.push((at, ticket))
+      } else {
+        expect scheduler.admit(now) is none
+      }
+      :complete(pick, actual) => if not flying.is_empty() {
+        (at, ticket) = flying.remove(pick % flying.size)
+        scheduler.complete(ticket, demand_of(actual))
+        plain.complete(at, demand_of(actual))
+      }
+      :wait(ticks) => now += ticks
+    }
+
+    expect scheduler.virtual_time == plain.virtual_time()
+    expect scheduler.waiting == plain.count(:waiting)
+    expect scheduler.in_flight == plain.count(:in_flight)
+    for client, id in ids { expect scheduler.report(id) == plain.report(client) }
+  }
+}
+
+test "it agrees with the plain version" (weights: [Weights; 3], depth: u8, steps: List<Step>) {
+  compare(depth % 4 + 1, weights, steps)
+}
+
+// Generated lists are short, and seldom fill the heap or let a refund fall behind the horizon.
+test "it agrees with the plain version over long runs" {
+  (clients, depth) = each((2, 1), (2, 4), (5, 8), (24, 3))
+  ticks_below = each(3, 256)
+  var rng = random.new(each(1, 2)), weights = List<Weights>(), steps = List<Step>()
+  for _ in 0..clients {
+    weights.push(Weights { disk: rng.between(1, 3), graphics: rng.between(1, 19) })
+  }
+
+  for at in 0..500 {
+    pick = u8(rng.below(256))
+    ticks = [u8(rng.below(ticks_below)), u8(rng.below(ticks_below)), u8(rng.below(ticks_below))]
+
+    // Busy spells alternate with ones in which the queues drain.
+    is_busy = at % 250 < 90
+    steps.push(match rng.below(10) {
+      0 => :wait(pick)
+      1..=4 if is_busy => :submit(pick, ticks)
+      1 => :submit(pick, ticks)
+      2 | 3 | 5 | 6 | 7 => :admit
+      else => :complete(pick, ticks)
+    })
+  }
+
+  compare(depth, weights, steps)
+}
