@@ -1,0 +1,107 @@
+import ./drfq { Usage }
+
+test "an item passes through the resources in turn, and is then corrected" {
+  var pipeline = Pipeline<Text>.new(3)
+  ann = pipeline.add_client()
+  pipeline.submit(ann, "bake", Demand { processor: 50 }, 2)
+  expect pipeline.start(:disk, 5) is none
+  expect pipeline.start(:processor, 5) == "bake"
+  expect pipeline.start(:disk, 5) is none
+  expect pipeline.finish(:processor, 4) is none
+  expect pipeline.start(:graphics, 9) is none
+  expect pipeline.start(:disk, 9) == "bake"
+  expect pipeline.finish(:disk, 7) is none
+  expect pipeline.start(:graphics, 16) == "bake"
+  expect pipeline.report(ann).used == Usage { processor: 50 }
+
+  actual = Demand { processor: 4, disk: 7, graphics: 1 }
+  expect pipeline.finish(:graphics, 1) == Completed { client: ann, item: "bake", actual, waited: 3 }
+  expect pipeline.report(ann).used == Usage { processor: 4, disk: 7, graphics: 1 }
+}
+
+test "a slow disk holds back admission" {
+  var pipeline = Pipeline<Int>.new(2)
+  ann = pipeline.add_client()
+  for item in 0..3 { pipeline.submit(ann, item, Demand { disk: 9 }, 0) }
+  for item in 0..2 {
+    expect pipeline.start(:processor, 0) == item
+    _ = pipeline.finish(:processor, 0)
+  }
+
+  expect pipeline.start(:processor, 0) is none
+}
+
+test "a resource that has no item can't finish" {
+  var pipeline = Pipeline<Int>.new(1)
+  resource = each(Resource.all)
+  expect pipeline.finish(resource, 1) fails NotRunning { .. }
+  expect "{NotRunning { resource: :disk }}" == "nothing is running on the disk resource"
+}
+
+type Step = start(Resource) | finish(Resource, u8)
+
+// What the test has seen of one resource. An item is its client's index and its own number.
+data Seen { started: List<(Size, Int)> = [], finished: Size = 0, consumed: [Int; 2] = [0, 0] }
+
+fn take_step(edit pipeline: Pipeline<(Size, Int)>, edit seen: [Seen], step: Step) {
+  match step {
+    :start(resource) => {
+      at = Int(resource)
+      is_free = seen[at].finished == seen[at].started.size
+      is_ready = if at == 0 {
+        pipeline.scheduler.waiting > 0 and seen[0].finished - seen[2].finished < 3
+      } else {
+        seen[at - 1].finished > seen[at].finished
+      }
+
+      if pipeline.start(resource, 0) is some(item) {
+        expect is_free and is_ready
+        seen[at].started.push(item)
+      } else {
+        expect not (is_free and is_ready)
+      }
+    }
+    :finish(resource, ticks) => {
+      edit stage = seen[Int(resource)]
+      if stage.started.get(stage.finished) is some(item) {
+        completed = pipeline.finish(resource, ticks)
+        expect completed?.item == if resource == :graphics { some(item) } else { none }
+        stage.consumed[item.0] += ticks
+        stage.finished += 1
+      } else {
+        expect pipeline.finish(resource, ticks) fails NotRunning { .. }
+      }
+    }
+  }
+}
+
+test "however the resources interleave, order is kept and use is exact" (
+  owners: List<Bool>,
+  steps: List<Step>,
+) {
+  var pipeline = Pipeline<(Size, Int)>.new(3), seen = List.filled(3, Seen {})
+  ids = [pipeline.add_client(), pipeline.add_client(Weights.all(2))]
+  items = List.filled_by(owners.size, number => (Size(Int(owners[number])), number))
+  for item in items {
+    pipeline.submit(ids[item.0], item, Demand { disk: item.1 % 7 }, 0)
+  }
+
+  for step in steps { take_step(edit pipeline, edit seen, step) }
+  for _ in items {
+    for resource in Resource.all {
+      take_step(edit pipeline, edit seen, :start(resource))
+      take_step(edit pipeline, edit seen, :finish(resource, 5))
+    }
+  }
+
+  expect seen.all(stage => stage.started == seen[0].started and stage.finished == items.size)
+  for client, id in ids {
+    expect seen[0].started.filter(item => item.0 == client)
+      == items.filter(item => item.0 == client)
+    expect pipeline.report(id).used == Usage {
+      processor: seen[0].consumed[client],
+      disk: seen[1].consumed[client],
+      graphics: seen[2].consumed[client],
+    }
+  }
+}
