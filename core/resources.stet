@@ -9,6 +9,14 @@ pub type Ticks = Size
 // The ticks that one item needs of each resource, or that it consumed.
 pub data Demand { processor: Ticks = 0, disk: Ticks = 0, graphics: Ticks = 0 }
 
+pub fn Demand.of(self, resource: Resource) -> Ticks {
+  match resource {
+    :processor => @processor
+    :disk => @disk
+    :graphics => @graphics
+  }
+}
+
 // The ticks of any number of items, whose sum may not fit in an Int.
 pub data Usage { processor: i128 = 0, disk: i128 = 0, graphics: i128 = 0 }
 

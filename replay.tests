@@ -1,0 +1,74 @@
+import ./drfq { Usage }
+
+fn exact(client: Size, arrives_at: Time, demand: Demand) -> Job {
+  Job { client, arrives_at, estimate: demand, actual: demand }
+}
+
+test "jobs overlap on different resources" {
+  jobs = List.filled(3, exact(0, 0, Demand { processor: 2, disk: 5, graphics: 1 }))
+  expect run([Weights {}], jobs, depth: 3).completed_at == [8, 13, 18]
+  expect run([Weights {}], jobs, depth: 1).completed_at == [8, 16, 24]
+  expect run([Weights {}], jobs, depth: 3, until: 13).completed_at == [8, 13, none]
+  expect run([Weights {}], jobs, depth: 3).reports[0].total_wait == 0 + 2 + 4
+}
+
+test "jobs needn't be sorted, and may take no time" {
+  jobs = [exact(0, 90, Demand {}), exact(0, 7, Demand { disk: 3 }), exact(0, 7, Demand {})]
+  expect run([Weights {}], jobs, depth: 2).completed_at == [90, 10, 10]
+}
+
+test "there may be nothing to do" {
+  expect run([], [], depth: 1) == Outcome { reports: [], completed_at: [] }
+}
+
+test "a job for an unknown client is refused" {
+  jobs = [exact(0, 0, Demand {}), exact(1, 0, Demand {})]
+  expect run([Weights {}], jobs, depth: 1) fails UnknownClient { job: 1, client: 1 }
+  expect "{UnknownClient { job: 4, client: 2 }}" == "job 4 is for client 2, which isn't in the list"
+}
+
+test "a job that would end after the last time doesn't complete" {
+  jobs = [exact(0, Int.max_value() - 5, Demand { disk: each(6, 1 << 56) })]
+  expect run([Weights {}], jobs, depth: 1).completed_at == [none]
+}
+
+// Each client's items need 4 ticks of one resource and 1 of each other, so a round takes 6 ticks.
+test "clients that lean on different resources each get two thirds of their own" {
+  demands = [
+    Demand { processor: 4, disk: 1, graphics: 1 },
+    Demand { processor: 1, disk: 4, graphics: 1 },
+    Demand { processor: 1, disk: 1, graphics: 4 },
+  ]
+
+  jobs = List.filled_by(900, at => exact(at / 300, 0, demands[at / 300]))
+  reports = run(List.filled(3, Weights {}), jobs, depth: 8, until: 1200).reports
+  expect reports.map(report => report.bottleneck) == [:processor, :disk, :graphics]
+  for ticks in [reports[0].used.processor, reports[1].used.disk, reports[2].used.graphics] {
+    expect 796 <= ticks <= 804
+  }
+}
+
+test "every job completes, and use is what was consumed" (
+  weights: [Weights; 3],
+  drawn: List<(u8, u16, Demand, [u16; 3])>,
+  depth: Depth,
+) {
+  jobs = drawn.map(((pick, arrives_at, estimate, ticks)) => Job {
+    client: pick % 3,
+    arrives_at,
+    estimate,
+    actual: Demand { processor: ticks[0], disk: ticks[1], graphics: ticks[2] },
+  })
+
+  outcome = run(weights, jobs, depth)
+  expect outcome.completed_at.all(time => time is not none)
+  for client, report in outcome.reports {
+    own = jobs.filter(job => job.client == client)
+    expect report.completed == own.size
+    expect report.used == Usage {
+      processor: own.sum(job => job.actual.processor),
+      disk: own.sum(job => job.actual.disk),
+      graphics: own.sum(job => job.actual.graphics),
+    }
+  }
+}
