@@ -4,7 +4,7 @@
 // correction has to.
 import ./resources { VirtualTime }
 
-const arity = 4
+const arity = 4  // earliest_sibling is written for this number.
 
 // `number` counts submissions, so it breaks a tie in favor of the older item.
 pub data Entry { start: VirtualTime, number: Int, client: Size }
@@ -64,18 +64,34 @@ fn Lineup.sift_up(edit self, from: Size, entry: Entry) {
 fn Lineup.sift_down(edit self, from: Size, entry: Entry) {
   var hole = from
   while hole * arity + 1 < @entries.size {
-    first_child = hole * arity + 1
-    var earliest = first_child
-    for child in first_child + 1..min(first_child + arity, @entries.size) {
-      if @entries[child].is_before(@entries[earliest]) { earliest = child }
-    }
-
+    earliest = earliest_sibling(@entries, hole * arity + 1)
     if not @entries[earliest].is_before(entry) { break }
     @place(hole, @entries[earliest])
     hole = earliest
   }
 
   @place(hole, entry)
+}
+
+// Returns the position of the earliest of the children that begin at `first`.
+inline fn earliest_sibling(entries: [Entry], first: Size) -> Size {
+  if first + arity > entries.size {
+    var earliest = first
+    for at in first + 1..entries.size {
+      if entries[at].is_before(entries[earliest]) { earliest = at }
+    }
+
+    return earliest
+  }
+
+  // The next level down is 16 entries, at two to a cache line.
+  for line in 0..8 { entries.prefetch(first * arity + 1 + 2 * line) }
+
+  // Any of the four is as likely as another, so they're chosen by arithmetic and not by branches.
+  siblings = entries[first..first + arity]
+  left = Int(siblings[1].is_before(siblings[0]))
+  right = 2 + Int(siblings[3].is_before(siblings[2]))
+  first + left + (right - left) * Int(siblings[right].is_before(siblings[left]))
 }
 
 fn Lineup.place(edit self, at: Size, entry: Entry) {
