@@ -5,7 +5,7 @@
 
 pub module
 
-import ./core/account { Account }
+import ./core/account { Account, is_adjusted }
 import ./core/lineup { Entry, Lineup }
 import ./core/resources
 
@@ -106,6 +106,10 @@ pub fn Scheduler.new(depth: Depth) -> Scheduler<T> {
 }
 
 pub fn Scheduler.add_client(edit self, weights: Weights = Weights {}) -> ClientId {
+  claim result.index == old @clients.size and @clients.size == old @clients.size + 1
+  claim @account(result) == Account(weights) and @queue(result).size == 0
+  claim @keeps_others(old self, result) and @virtual_time == old @virtual_time
+
   @clients.push(Client { account: Account(weights), queue: Deque() })
   @lineup.add_client()
   ClientId { index: @clients.size - 1 }
@@ -114,6 +118,26 @@ pub fn Scheduler.add_client(edit self, weights: Weights = Weights {}) -> ClientI
 // Queues an item behind the client's earlier ones.
 pub fn Scheduler.submit(edit self, id: ClientId, take item: T, estimate: Demand, now: Time)
     fails ClockWentBack {
+  require id.index < @clients.size
+
+  claim fails == (now < old @time)
+  claim if fails { identical(self, old self) }
+  claim @keeps_others(old self, id) and @virtual_time == old @virtual_time
+  claim @account(id).used == (old self).account(id).used
+  claim @account(id).prices == (old self).account(id).prices
+  claim if succeeds {
+    added = Waiting { item: old item, estimate, number: old @next_number, submitted_at: now }
+    identical(@queue(id), (old self).queue(id) + [added])
+  }
+
+  // A client that had nothing waiting starts no earlier than the present, however long it was away.
+  claim if succeeds and (old self).queue(id).size == 0 {
+    @account(id).woke_at == @virtual_time
+      and @account(id).start == max((old self).account(id).start, @virtual_time)
+  } else {
+    @account(id) == (old self).account(id)
+  }
+
   @advance_clock(now)
   edit client = @clients[id.index]
   number = @next_number
@@ -130,6 +154,29 @@ pub fn Scheduler.submit(edit self, id: ClientId, take item: T, estimate: Demand,
 // Admits the waiting item with the earliest virtual start, and charges its estimate. Returns none
 // if nothing is waiting, or `depth` items are in flight.
 pub fn Scheduler.admit(edit self, now: Time) -> (T, Ticket)? fails ClockWentBack {
+  claim fails == (now < old @time)
+  claim if fails { identical(self, old self) }
+  claim if succeeds and result is none {
+    identical(@clients, old @clients) and @virtual_time == old @virtual_time
+  }
+
+  // The item is the oldest of its client's, and only that client is charged for it.
+  claim if succeeds and result is some((item, ticket)) {
+    id = ticket.client
+    oldest = (old self).queue(id)[0]
+    before = (old self).account(id)
+    identical(item, oldest.item)
+      and identical(@queue(id), (old self).queue(id)[1..])
+      and ticket.estimate == oldest.estimate
+      and ticket.waited == now - oldest.submitted_at
+      and is_adjusted(before.used, @account(id).used, ticket.estimate, Demand {})
+      and @account(id).start == max(before.start, @horizon) + before.prices.charge(ticket.estimate)
+      and @account(id).woke_at == before.woke_at
+      and @account(id).prices == before.prices
+      and @virtual_time == max(old @virtual_time, ticket.virtual_start)
+      and @keeps_others(old self, id)
+  }
+
   @advance_clock(now)
   if @in_flight >= @depth { return none }
   first = try @lineup.first()
@@ -156,6 +203,21 @@ pub fn Scheduler.admit(edit self, now: Time) -> (T, Ticket)? fails ClockWentBack
 
 // Corrects an item's estimate to the ticks that it consumed. Items may complete in any order.
 pub fn Scheduler.complete(edit self, take ticket: Ticket, actual: Demand) {
+  require ticket.client.index < @clients.size
+
+  spec id = (old ticket).client
+  spec estimate = (old ticket).estimate
+  spec before = (old self).account(id)
+
+  claim is_adjusted(before.used, @account(id).used, actual, estimate)
+  claim @account(id).start == max(
+    before.start - before.prices.charge(estimate) + before.prices.charge(actual),
+    before.woke_at,
+  )
+  claim @account(id).woke_at == before.woke_at and @account(id).prices == before.prices
+  claim identical(@queue(id), (old self).queue(id)) and @keeps_others(old self, id)
+  claim @virtual_time >= old @virtual_time
+
   edit client = @clients[ticket.client.index]
   estimated_start = client.account.start
   client.account.correct(ticket.estimate, actual)
@@ -173,6 +235,11 @@ pub fn Scheduler.complete(edit self, take ticket: Ticket, actual: Demand) {
 }
 
 pub fn Scheduler.report(self, id: ClientId) -> Report {
+  require id.index < @clients.size
+
+  claim result.used == @account(id).used
+  claim result.bottleneck == @account(id).prices.bottleneck(result.used)
+
   client = @clients[id.index]
   Report {
     used: client.account.used,
@@ -189,4 +256,16 @@ pub fn Scheduler.report(self, id: ClientId) -> Report {
 fn Scheduler.advance_clock(edit self, now: Time) {
   if now < @time { fail ClockWentBack { latest: @time, given: now } }
   @time = now
+}
+
+// The claims above are written in these terms.
+
+spec fn Scheduler.account(self, id: ClientId) -> Account { @clients[id.index].account }
+
+spec fn Scheduler.queue(self, id: ClientId) -> [Waiting<T>] { @clients[id.index].queue.items() }
+
+spec fn Scheduler.keeps_others(self, before: Scheduler<T>, id: ClientId) -> Bool {
+  @clients.size >= before.clients.size and every index, client in before.clients {
+    index == id.index or identical(@clients[index], client)
+  }
 }
