@@ -20,6 +20,10 @@
 6. Nobody can shut me out by giving wrong estimates.
 
 ## Other rules
+- A client is idle whenever it has nothing waiting, even with items in flight. No refund takes it
+  back before the virtual time at which it next submitted.
+- A refunded client goes first, but its next item is charged from no earlier than the latest virtual
+  start that has completed, or the virtual time of one to two `depth`s of admissions ago.
 - Of two items with the same virtual start, the one that was submitted first is admitted first.
 - When nothing is waiting or in flight, all debts are forgotten, and every client starts level.
 - An item that's estimated at no ticks and consumes none costs nothing.

@@ -85,8 +85,12 @@ pub type Scheduler<T: Owned> {
   // admitted, or the latest virtual finish once all work is done.
   pub readonly virtual_time: VirtualTime = 0,
 
-  // The latest virtual start of a completed item. See Account.charge.
+  // How far back a refund can reach. It follows the virtual starts of the items that complete.
   horizon: VirtualTime = 0,
+
+  // A round is `depth` admissions. See count_admission.
+  round_start: VirtualTime = 0,
+  admitted_in_round: Size = 0,
 
   // The latest virtual finish that has no estimate in it.
   latest_finish: VirtualTime = 0,
@@ -180,6 +184,7 @@ pub fn Scheduler.admit(edit self, now: Time) -> (T, Ticket)? fails ClockWentBack
   @advance_clock(now)
   if @in_flight >= @depth { return none }
   first = try @lineup.first()
+  @count_admission()
   edit client = @clients[first.client]
   Waiting { item, estimate, submitted_at, .. } =
     client.queue.pop_front() else panic("an entry has an item")
@@ -251,6 +256,19 @@ pub fn Scheduler.report(self, id: ClientId) -> Report {
     in_flight: client.in_flight,
     completed: client.completed,
   }
+}
+
+// Keeps the horizon within two rounds of the present. Otherwise one slow item could hold it back,
+// and a refunded client could pass newcomers for as long as that item ran. If items complete in the
+// order of their admission, the horizon is already there.
+fn Scheduler.count_admission(edit self) {
+  if @admitted_in_round == @depth {
+    @horizon = max(@horizon, @round_start)
+    @round_start = @virtual_time
+    @admitted_in_round = 0
+  }
+
+  @admitted_in_round += 1
 }
 
 fn Scheduler.advance_clock(edit self, now: Time) {

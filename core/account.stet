@@ -34,8 +34,8 @@ pub fn Account.wake(edit self, virtual_time: VirtualTime) {
 
 // Charges for an item that's being admitted.
 //
-// `horizon` is the latest virtual start of any completed item. Only a refund can leave a client
-// behind it, and the client then gives up the difference. If it could keep it, it could
+// `horizon` trails the virtual time by about the work that's in flight. Only a refund can leave a
+// client behind it, and the client then gives up the difference. If it could keep it, it could
 // overestimate for an hour and then have the machine to itself.
 pub fn Account.charge(edit self, estimate: Demand, horizon: VirtualTime) {
   claim @start == max(old @start, horizon) + @prices.charge(estimate)

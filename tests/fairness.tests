@@ -122,3 +122,16 @@ test "being idle with an item in flight earns nothing when that item is refunded
   server.scheduler.complete(slow, actual)
   expect longest_gap(server.run(100), busy) == 1
 }
+
+test "a slow item with an inflated start doesn't keep a newcomer waiting" {
+  depth = each(2, 3, 8)
+  var server = Server(depth)
+  (ann, newcomer) = (server.scheduler.add_client(), server.scheduler.add_client())
+  server.submit(ann, 1, estimate: 1 << 40, actual: 10)
+  server.submit(ann, 500, estimate: 10, actual: 10)
+  (actual, overestimated) = server.scheduler.admit(0) else panic("there's room")
+  (_, _never_completed) = server.scheduler.admit(0) else panic("there's room")
+  server.submit(newcomer, 500, estimate: 10, actual: 10)
+  server.scheduler.complete(overestimated, actual)
+  expect longest_gap(server.run(200), newcomer) <= 2 * depth
+}

@@ -17,7 +17,14 @@ data Item {
 
 data PlainClient { weights: Weights, finish: i128 = 0, woke_at: i128 = 0 }
 
-type Plain { depth: Int, clients: List<PlainClient>, items: List<Item> = [], drained_at: i128 = 0 }
+type Plain {
+  depth: Int,
+  clients: List<PlainClient>,
+  items: List<Item> = [],
+  drained_at: i128 = 0,
+  // The virtual time just before each admission.
+  history: List<i128> = [],
+}
 
 fn weighted(weights: Weights, demand: Demand) -> List<i128> {
   parts = [
@@ -53,7 +60,10 @@ fn Plain.admit(edit self, now: Int) -> Int? {
   }
 
   (start, chosen) = try candidates.min()
-  horizon = largest(@items.filter(item => item.status == :completed).map(item => item.start))
+  var horizon = largest(@items.filter(item => item.status == :completed).map(item => item.start))
+  round = @history.size / @depth
+  if round > 0 { horizon = max(horizon, @history[(round - 1) * @depth]) }
+  @history.push(@virtual_time())
   item = @items[chosen]
   edit client = @clients[item.client]
   client.finish = max(start, horizon) + largest(weighted(client.weights, item.demand))
