@@ -158,6 +158,7 @@ pub fn Scheduler.submit(edit self, id: ClientId, take item: T, estimate: Demand,
 // Admits the waiting item with the earliest virtual start, and charges its estimate. Returns none
 // if nothing is waiting, or `depth` items are in flight.
 pub fn Scheduler.admit(edit self, now: Time) -> (T, Ticket)? fails ClockWentBack {
+  claim never allocates
   claim fails == (now < old @time)
   claim if fails { identical(self, old self) }
   claim if succeeds and result is none {
@@ -214,6 +215,7 @@ pub fn Scheduler.complete(edit self, take ticket: Ticket, actual: Demand) {
   spec estimate = (old ticket).estimate
   spec before = (old self).account(id)
 
+  claim never allocates
   claim is_adjusted(before.used, @account(id).used, actual, estimate)
   claim @account(id).start == max(
     before.start - before.prices.charge(estimate) + before.prices.charge(actual),
