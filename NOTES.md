@@ -24,6 +24,8 @@
   back before the virtual time at which it next submitted.
 - A refunded client goes first, but its next item is charged from no earlier than the latest virtual
   start that has completed, or the virtual time of one to two `depth`s of admissions ago.
+- Nor does a refund take a client back before that point, as it was when an item was admitted, plus
+  what that item and the later ones that have completed really cost.
 - Of two items with the same virtual start, the one that was submitted first is admitted first.
 - When nothing is waiting or in flight, all debts are forgotten, and every client starts level.
 - An item that's estimated at no ticks and consumes none costs nothing.

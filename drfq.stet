@@ -43,6 +43,9 @@ pub unique type Ticket {
   pub readonly estimate: Demand,
   pub readonly virtual_start: VirtualTime,
   pub readonly waited: Time,
+
+  // The scheduler's horizon when the item was admitted.
+  horizon: VirtualTime,
 }
 
 pub data Report {
@@ -204,7 +207,7 @@ pub fn Scheduler.admit(edit self, now: Time) -> (T, Ticket)? fails ClockWentBack
   @waiting -= 1
   @in_flight += 1
   id = ClientId { index: first.client }
-  (item, Ticket { client: id, estimate, virtual_start: first.start, waited })
+  (item, Ticket { client: id, estimate, virtual_start: first.start, waited, horizon: @horizon })
 }
 
 // Corrects an item's estimate to the ticks that it consumed. Items may complete in any order.
@@ -219,7 +222,7 @@ pub fn Scheduler.complete(edit self, take ticket: Ticket, actual: Demand) {
   claim is_adjusted(before.used, @account(id).used, actual, estimate)
   claim @account(id).start == max(
     before.start - before.prices.charge(estimate) + before.prices.charge(actual),
-    before.woke_at,
+    max(before.woke_at, @account(id).floor),
   )
   claim @account(id).woke_at == before.woke_at and @account(id).prices == before.prices
   claim identical(@queue(id), (old self).queue(id)) and @keeps_others(old self, id)
@@ -227,7 +230,7 @@ pub fn Scheduler.complete(edit self, take ticket: Ticket, actual: Demand) {
 
   edit client = @clients[ticket.client.index]
   estimated_start = client.account.start
-  client.account.correct(ticket.estimate, actual)
+  client.account.correct(ticket.estimate, actual, ticket.horizon)
   client.in_flight -= 1
   client.completed += 1
   start = client.account.start

@@ -11,11 +11,18 @@ pub type Account {
   // The virtual time at which the client last went from having nothing waiting to having something.
   pub readonly woke_at: VirtualTime = 0,
 
+  // How far its completed items have really taken it. That's `floor_base`, which is a horizon that
+  // it fell behind, plus the cost of those that were admitted at that horizon or a later one.
+  pub readonly floor: VirtualTime = 0,
+  pub readonly floor_base: VirtualTime = 0,
+
   // What its completed items consumed, plus the estimates of those in flight.
   pub readonly used: Usage = Usage {},
 }
   // No refund takes a client back into the time that it spent idle.
   claim @start >= @woke_at
+  // Nor into the time that it has really used.
+  claim @start >= @floor >= @floor_base >= 0
 
 pub fn Account.new(weights: Weights) -> Account {
   claim result.prices == Prices(weights) and result.start == 0 and result.used == Usage {}
@@ -27,6 +34,7 @@ pub fn Account.new(weights: Weights) -> Account {
 pub fn Account.wake(edit self, virtual_time: VirtualTime) {
   claim @start == max(old @start, virtual_time) and @woke_at == virtual_time
   claim @used == old @used and @prices == old @prices
+  claim @floor == old @floor and @floor_base == old @floor_base
 
   @start = max(@start, virtual_time)
   @woke_at = virtual_time
@@ -41,6 +49,7 @@ pub fn Account.charge(edit self, estimate: Demand, horizon: VirtualTime) {
   claim @start == max(old @start, horizon) + @prices.charge(estimate)
   claim is_adjusted(old @used, @used, estimate, Demand {})
   claim @woke_at == old @woke_at and @prices == old @prices
+  claim @floor == old @floor and @floor_base == old @floor_base
 
   @start = max(@start, horizon) + @prices.charge(estimate)
   @used.processor += estimate.processor
@@ -49,12 +58,29 @@ pub fn Account.charge(edit self, estimate: Demand, horizon: VirtualTime) {
 }
 
 // Replaces an item's estimate with what it consumed, which may lean on a different resource.
-pub fn Account.correct(edit self, estimate: Demand, actual: Demand) {
-  claim @start == max(old @start - @prices.charge(estimate) + @prices.charge(actual), @woke_at)
+//
+// `horizon` is the one that the item was admitted at. `charge` can't tell that a client is behind
+// it while overestimates are in flight, so without the floor, each refund could pay for the next
+// estimate, and the clock would never move on.
+pub fn Account.correct(edit self, estimate: Demand, actual: Demand, horizon: VirtualTime) {
+  spec corrected = old @start - (old @prices).charge(estimate) + (old @prices).charge(actual)
+
+  claim @start == max(corrected, max(@woke_at, @floor))
+  claim @floor_base == if horizon > old @floor { horizon } else { old @floor_base }
+  claim @floor
+    == if horizon >= old @floor_base {
+      max(old @floor, horizon) + @prices.charge(actual)
+    } else {
+      old @floor
+    }
+
   claim is_adjusted(old @used, @used, actual, estimate)
   claim @woke_at == old @woke_at and @prices == old @prices
 
-  @start = max(@start + (@prices.charge(actual) - @prices.charge(estimate)), @woke_at)
+  cost = @prices.charge(actual)
+  if horizon > @floor { @floor_base = horizon }
+  if horizon >= @floor_base { @floor = max(@floor, horizon) + cost }
+  @start = max(@start + (cost - @prices.charge(estimate)), max(@woke_at, @floor))
   @used.processor += actual.processor - estimate.processor
   @used.disk += actual.disk - estimate.disk
   @used.graphics += actual.graphics - estimate.graphics

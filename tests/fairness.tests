@@ -135,3 +135,19 @@ test "a slow item with an inflated start doesn't keep a newcomer waiting" {
   server.scheduler.complete(overestimated, actual)
   expect longest_gap(server.run(200), newcomer) <= 2 * depth
 }
+
+// Each refund pays for the next estimate, so the clock that includes the estimates never moves on.
+test "huge estimates that slowly fall can't shut out a newcomer, or take its share" {
+  depth = each(2, 3, 8)
+  var server = Server(depth)
+  (ann, newcomer) = (server.scheduler.add_client(), server.scheduler.add_client())
+  for at in 0..2000 {
+    server.submit(ann, 1, estimate: (1 << 40) - 200 * at, actual: 100)
+  }
+
+  _ = server.run(1)
+  server.submit(newcomer, 1000, estimate: 100, actual: 100)
+  served = server.run(1000)
+  expect longest_gap(served, newcomer) <= 3 * depth
+  expect served.count(client => client == newcomer) >= 500 - 2 * depth
+}

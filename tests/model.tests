@@ -12,10 +12,11 @@ data Item {
   submitted_at: Int,
   status: Status = :waiting,
   start: i128 = 0,
+  horizon: i128 = 0,
   waited: Int = 0,
 }
 
-data PlainClient { weights: Weights, finish: i128 = 0, woke_at: i128 = 0 }
+data PlainClient { weights: Weights, finish: i128 = 0, woke_at: i128 = 0, floor_base: i128 = 0 }
 
 type Plain {
   depth: Int,
@@ -67,18 +68,38 @@ fn Plain.admit(edit self, now: Int) -> Int? {
   item = @items[chosen]
   edit client = @clients[item.client]
   client.finish = max(start, horizon) + largest(weighted(client.weights, item.demand))
-  @items[chosen] = Item { ..item, status: :in_flight, start, waited: now - item.submitted_at }
+  @items[chosen] = Item {
+    ..item,
+    status: :in_flight,
+    start,
+    horizon,
+    waited: now - item.submitted_at,
+  }
+
   chosen
 }
 
+fn Plain.floor(self, client: Size) -> i128 {
+  PlainClient { weights, floor_base, .. } = @clients[client]
+  var floor = floor_base
+  for item in @items {
+    if item.client == client and item.status == :completed and item.horizon >= floor_base {
+      floor += largest(weighted(weights, item.demand))
+    }
+  }
+
+  floor
+}
+
 fn Plain.complete(edit self, at: Int, actual: Demand) {
-  edit item = @items[at]
+  item = @items[at]
+  if item.horizon > @floor(item.client) { @clients[item.client].floor_base = item.horizon }
+  @items[at] = Item { ..item, demand: actual, status: :completed }
+  floor = @floor(item.client)
   edit client = @clients[item.client]
   client.finish -= largest(weighted(client.weights, item.demand))
   client.finish += largest(weighted(client.weights, actual))
-  client.finish = max(client.finish, client.woke_at)
-  item.demand = actual
-  item.status = :completed
+  client.finish = largest([client.finish, client.woke_at, floor])
   if @count(:completed) == @items.size { @drained_at = largest(@clients.map(each => each.finish)) }
 }
 
