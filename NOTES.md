@@ -1,6 +1,11 @@
 # Notes
 
 ## Open questions about the spec
+- **Should a client with a short queue be protected from others' wrong estimates?** Here it's never
+  shut out, but with fewer than `depth` items outstanding it can lose over half of its share
+  (README.md has figures). It's idle whenever all its items are in flight, and giving it back the
+  turns that it missed would be credit for idling. A least charge for each item would stop a steady
+  estimate of 0, but not overestimates that move the virtual time on and are then refunded.
 - **Whose weight is in "weighted demand"?** Here each client has a weight for each resource, and a
   demand is divided by it. One weight for a client, or one for a resource, is a special case.
 - **How much of an overestimate comes back?** Recorded use is always corrected in full. The place

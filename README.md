@@ -47,8 +47,18 @@ demo/main.stet shows four artists sharing a server. Build it with
 A weight is from 1 to 2^20, and can differ by resource. An item takes up to 2^56 ticks of each
 resource, and the clocks hold 2^87 in all. Clients can't be removed, and items can't be canceled.
 
-A low estimate, or one that's somewhat high, doesn't change a client's share. One that's many times
-too high can cost that client turns, and NOTES.md says why.
+## Wrong estimates
+These are results of tests, with two clients whose items all consume the same and complete in order.
+- **To be sure of your share, keep at least `depth` items outstanding** (waiting or in flight).
+  Another client's estimates then cost you no more than 2 × `depth` turns over a run.
+- **With fewer, another client's wrong estimates can take some of your share.** Whenever you have
+  nothing waiting you count as idle, and the turns that you miss aren't made up. At a depth of 8,
+  four items outstanding get half of the turns against exact estimates, a third against estimates of
+  0, and 22% against a mix of huge ones and zeros.
+- You aren't shut out, even with one item: fewer than 3 × `depth` others complete between two of
+  yours.
+- If both queues are long, your own estimates cost you nothing if they're low, or up to twice too
+  high. Ones that are many times too high can cost you turns, and NOTES.md says why.
 
 ## Speed
 A `Scheduler`'s call takes amortized time that's logarithmic in the number of clients.

@@ -28,7 +28,7 @@ fn Server.run(edit self, count: Size) -> List<ClientId> {
 }
 
 // Returns the most items that completed in a row without one of this client's.
-fn longest_gap(served: [ClientId], id: ClientId) -> Int {
+fn longest_gap<Client: Equal>(served: [Client], id: Client) -> Int {
   var longest = 0, gap = 0
   for client in served {
     gap = if client == id { 0 } else { gap + 1 }
@@ -150,4 +150,105 @@ test "huge estimates that slowly fall can't shut out a newcomer, or take its sha
   served = server.run(1000)
   expect longest_gap(served, newcomer) <= 3 * depth
   expect served.count(client => client == newcomer) >= 500 - 2 * depth
+}
+
+// Ann has a long queue, and gives these estimates in rotation. After `head_start` completions, Bo
+// joins. Bo estimates exactly, keeps `outstanding` items waiting or in flight, and submits the next
+// as soon as one completes. Every item consumes 100 ticks. Returns whether each completion was
+// Bo's.
+fn turns_of_short_queue(
+  estimates: [Ticks],
+  outstanding: Size,
+  depth: Int,
+  count: Size,
+  head_start: Size = 0,
+) -> List<Bool> {
+  var server = Server(depth), turns = List<Bool>()
+  (ann, bo) = (server.scheduler.add_client(), server.scheduler.add_client())
+  for at in 0..head_start + count + depth {
+    server.submit(ann, 1, estimates[at % estimates.size], actual: 100)
+  }
+
+  _ = server.run(head_start)
+  server.submit(bo, outstanding, estimate: 100, actual: 100)
+  for _ in 0..count {
+    is_bos = server.run(1) == [bo]
+    if is_bos { server.submit(bo, 1, estimate: 100, actual: 100) }
+    turns.push(is_bos)
+  }
+
+  turns
+}
+
+fn share_of_short_queue(estimates: [Ticks], outstanding: Size, depth: Int) -> Int {
+  turns_of_short_queue(estimates, outstanding, depth, 3000).count(is_bos => is_bos)
+}
+
+// These record what a rival loses, which NOTES.md has as an open question.
+test "wrong estimates can take turns from a rival with fewer items outstanding than the depth" {
+  expect share_of_short_queue([100], outstanding: 4, depth: 8) == 1500
+  expect share_of_short_queue([1], outstanding: 4, depth: 8) == 1497
+  expect share_of_short_queue([0], outstanding: 4, depth: 8) == 1000
+
+  mixed: List<Ticks> = [1 << 56, 1000, 1 << 56, 200, 200, 200, 200, 0, 0, 50, 1, 0, 0, 0]
+  expect share_of_short_queue(mixed, outstanding: 4, depth: 8) == 668
+}
+
+// A zero leaves Ann's clock where it was, so she can take every place before Bo's next item.
+test "a steady estimate leaves a rival its outstanding items for each depth of the other's" {
+  (depth, outstanding) = each((2, 1), (3, 1), (3, 2), (8, 1), (8, 2), (8, 4), (8, 7))
+  due = 600 * outstanding / (outstanding + depth)
+  turns = turns_of_short_queue([each(0, 1, 50, 100, 200, 1 << 56)], outstanding, depth, 600)
+  expect turns.count(is_bos => is_bos) >= due - outstanding
+}
+
+// There are few sizes, so that zeros, ties and huge refunds often follow one another.
+table Guess | ticks: Ticks {
+  nothing   | 0
+  tiny      | 1
+  half      | 50
+  exact     | 100
+  double    | 200
+  tenfold   | 1000
+  huge      | 1 << 40
+}
+
+type Guesses = List<Guess> where 1 <= it.size <= 16
+type Few = Int where 1 <= it <= 8
+
+// Repeats the guesses, with the huge ones falling by `fall` ticks for each item.
+fn estimates_of(guesses: [Guess], fall: u16) -> List<Ticks> {
+  List.filled_by(500, at => {
+    guess = guesses[at % guesses.size]
+    Ticks(if guess == :huge { guess.ticks - Int(fall) * at } else { guess.ticks })
+  })
+}
+
+test "no run of estimates takes the share of a rival who keeps the depth outstanding" (
+  guesses: Guesses,
+  fall: u16,
+  depth: Few,
+  head_start: Few,
+) {
+  turns = turns_of_short_queue(estimates_of(guesses, fall), depth, depth, 400, head_start - 1)
+  expect turns.count(is_bos => is_bos) >= 200 - 2 * depth
+}
+
+// Ahead of Bo's item can be those in flight, those admitted before the horizon reaches it, and
+// those admitted before one of the next has completed.
+test "no run of estimates shuts out a rival, however few items it keeps outstanding" (
+  guesses: Guesses,
+  fall: u16,
+  outstanding: Few,
+  depth: Few,
+  head_start: Few,
+) {
+  turns = turns_of_short_queue(estimates_of(guesses, fall), outstanding, depth, 400, head_start - 1)
+  expect longest_gap(turns, true) < 3 * depth
+}
+
+// The test above found this one, before accounts had a floor.
+test "a refund that pays for the next estimate doesn't prolong a rival's wait" {
+  estimates: List<Ticks> = [1 << 56, 100, 1000, 1000, 200, 200, 100, 0, 0]
+  expect longest_gap(turns_of_short_queue(estimates, 1, depth: 3, count: 400), true) < 9
 }
