@@ -102,13 +102,23 @@ pub type Scheduler<T: Owned> {
   next_number: Int = 0,
   clients: List<Client<T>>,
 
-  // It has an entry for the first item of each queue that isn't empty.
   lineup: Lineup,
 }
+  claim @in_flight <= @depth
+  claim every pub method { @depth == old @depth }
+  // The lineup holds exactly the clients that have work waiting, at their present clocks.
+  claim @lineup.clients() == @clients.size
+  claim every index, client in @clients { @lineup.entry_of(index) == entry_for(client, index) }
+  // Items are numbered in the order of their submission.
+  claim every client in @clients {
+    every waiting in client.queue.items() { waiting.number < @next_number }
+  }
 
 // A depth of 3 lets all the resources work at once. A greater one keeps them busier when items
 // differ, and a smaller one gets a newcomer's item through sooner.
 pub fn Scheduler.new(depth: Depth) -> Scheduler<T> {
+  claim result.depth == depth and result.in_flight == 0 and result.clients.size == 0
+
   Scheduler { depth, clients: [], lineup: Lineup() }
 }
 
@@ -132,6 +142,7 @@ pub fn Scheduler.submit(edit self, id: ClientId, take item: T, estimate: Demand,
   claim @keeps_others(old self, id) and @virtual_time == old @virtual_time
   claim @account(id).used == (old self).account(id).used
   claim @account(id).prices == (old self).account(id).prices
+  claim @in_flight == old @in_flight
   claim if succeeds {
     added = Waiting { item: old item, estimate, number: old @next_number, submitted_at: now }
     identical(@queue(id), (old self).queue(id) + [added])
@@ -166,6 +177,24 @@ pub fn Scheduler.admit(edit self, now: Time) -> (T, Ticket)? fails ClockWentBack
   claim if fails { identical(self, old self) }
   claim if succeeds and result is none {
     identical(@clients, old @clients) and @virtual_time == old @virtual_time
+  }
+
+  // It admits whenever there's room and work.
+  claim if succeeds {
+    (result is not none)
+      == (old @in_flight < @depth and any client in old @clients { client.queue.size > 0 })
+  }
+
+  claim @in_flight == old @in_flight + if succeeds and result is not none { 1 } else { 0 }
+
+  // No client that's waiting has an earlier virtual start, or the same one and an older item.
+  claim if succeeds and result is some((_, ticket)) {
+    number = (old self).queue(ticket.client)[0].number
+    ticket.virtual_start == (old self).account(ticket.client).start
+      and every rival in old @clients {
+        rival.queue.size == 0
+          or (ticket.virtual_start, number) <= (rival.account.start, rival.queue.items()[0].number)
+      }
   }
 
   // The item is the oldest of its client's, and only that client is charged for it.
@@ -227,6 +256,7 @@ pub fn Scheduler.complete(edit self, take ticket: Ticket, actual: Demand) {
   claim @account(id).woke_at == before.woke_at and @account(id).prices == before.prices
   claim identical(@queue(id), (old self).queue(id)) and @keeps_others(old self, id)
   claim @virtual_time >= old @virtual_time
+  claim @in_flight == old @in_flight - 1
 
   edit client = @clients[ticket.client.index]
   estimated_start = client.account.start
@@ -291,4 +321,9 @@ spec fn Scheduler.keeps_others(self, before: Scheduler<T>, id: ClientId) -> Bool
   @clients.size >= before.clients.size and every index, client in before.clients {
     index == id.index or identical(@clients[index], client)
   }
+}
+
+spec fn entry_for<T: Owned>(client: Client<T>, index: Size) -> Entry? {
+  oldest = try client.queue.items().first()
+  Entry { start: client.account.start, number: oldest.number, client: index }
 }
