@@ -106,18 +106,24 @@ pub type Scheduler<T: Owned> {
 }
   claim @in_flight <= @depth
   claim every pub method { @depth == old @depth }
+  claim every pub method except [add_client] { @clients.size == old @clients.size }
+  claim @in_flight == @clients.sum(client => client.in_flight)
+  claim @waiting == @clients.sum(client => client.queue.size)
   // The lineup holds exactly the clients that have work waiting, at their present clocks.
   claim @lineup.clients() == @clients.size
   claim every index, client in @clients { @lineup.entry_of(index) == entry_for(client, index) }
-  // Items are numbered in the order of their submission.
+  // A new item is numbered after all that are waiting, and none of them is from the future.
   claim every client in @clients {
-    every waiting in client.queue.items() { waiting.number < @next_number }
+    every waiting in client.queue.items() {
+      waiting.number < @next_number and waiting.submitted_at <= @time
+    }
   }
 
 // A depth of 3 lets all the resources work at once. A greater one keeps them busier when items
 // differ, and a smaller one gets a newcomer's item through sooner.
 pub fn Scheduler.new(depth: Depth) -> Scheduler<T> {
   claim result.depth == depth and result.in_flight == 0 and result.clients.size == 0
+  claim result.time == 0
 
   Scheduler { depth, clients: [], lineup: Lineup() }
 }
@@ -125,7 +131,9 @@ pub fn Scheduler.new(depth: Depth) -> Scheduler<T> {
 pub fn Scheduler.add_client(edit self, weights: Weights = Weights {}) -> ClientId {
   claim result.index == old @clients.size and @clients.size == old @clients.size + 1
   claim @account(result) == Account(weights) and @queue(result).size == 0
+  claim @tally(result) == Tally { total_wait: 0, longest_wait: 0, in_flight: 0, completed: 0 }
   claim @keeps_others(old self, result) and @virtual_time == old @virtual_time
+  claim @time == old @time
 
   @clients.push(Client { account: Account(weights), queue: Deque() })
   @lineup.add_client()
@@ -142,7 +150,8 @@ pub fn Scheduler.submit(edit self, id: ClientId, take item: T, estimate: Demand,
   claim @keeps_others(old self, id) and @virtual_time == old @virtual_time
   claim @account(id).used == (old self).account(id).used
   claim @account(id).prices == (old self).account(id).prices
-  claim @in_flight == old @in_flight
+  claim @in_flight == old @in_flight and @tally(id) == (old self).tally(id)
+  claim @time == max(old @time, now)
   claim if succeeds {
     added = Waiting { item: old item, estimate, number: old @next_number, submitted_at: now }
     identical(@queue(id), (old self).queue(id) + [added])
@@ -175,6 +184,7 @@ pub fn Scheduler.admit(edit self, now: Time) -> (T, Ticket)? fails ClockWentBack
   claim never allocates
   claim fails == (now < old @time)
   claim if fails { identical(self, old self) }
+  claim @time == max(old @time, now)
   claim if succeeds and result is none {
     identical(@clients, old @clients) and @virtual_time == old @virtual_time
   }
@@ -214,6 +224,16 @@ pub fn Scheduler.admit(edit self, now: Time) -> (T, Ticket)? fails ClockWentBack
       and @keeps_others(old self, id)
   }
 
+  claim if succeeds and result is some((_, ticket)) {
+    before = (old self).tally(ticket.client)
+    @tally(ticket.client) == Tally {
+      total_wait: before.total_wait + ticket.waited,
+      longest_wait: max(before.longest_wait, ticket.waited),
+      in_flight: before.in_flight + 1,
+      completed: before.completed,
+    }
+  }
+
   @advance_clock(now)
   if @in_flight >= @depth { return none }
   first = try @lineup.first()
@@ -246,6 +266,7 @@ pub fn Scheduler.complete(edit self, take ticket: Ticket, actual: Demand) {
   spec id = (old ticket).client
   spec estimate = (old ticket).estimate
   spec before = (old self).account(id)
+  spec tally = (old self).tally(id)
 
   claim never allocates
   claim is_adjusted(before.used, @account(id).used, actual, estimate)
@@ -256,7 +277,9 @@ pub fn Scheduler.complete(edit self, take ticket: Ticket, actual: Demand) {
   claim @account(id).woke_at == before.woke_at and @account(id).prices == before.prices
   claim identical(@queue(id), (old self).queue(id)) and @keeps_others(old self, id)
   claim @virtual_time >= old @virtual_time
-  claim @in_flight == old @in_flight - 1
+  claim @in_flight == old @in_flight - 1 and @time == old @time
+  claim @tally(id)
+    == Tally { ..tally, in_flight: tally.in_flight - 1, completed: tally.completed + 1 }
 
   edit client = @clients[ticket.client.index]
   estimated_start = client.account.start
@@ -279,6 +302,11 @@ pub fn Scheduler.report(self, id: ClientId) -> Report {
 
   claim result.used == @account(id).used
   claim result.bottleneck == @account(id).prices.bottleneck(result.used)
+  claim result.total_wait == @tally(id).total_wait
+    and result.longest_wait == @tally(id).longest_wait
+  claim result.in_flight == @tally(id).in_flight and result.completed == @tally(id).completed
+  claim result.waiting == @queue(id).size
+  claim result.waiting_since == @queue(id).first()?.submitted_at
 
   client = @clients[id.index]
   Report {
@@ -316,6 +344,13 @@ fn Scheduler.advance_clock(edit self, now: Time) {
 spec fn Scheduler.account(self, id: ClientId) -> Account { @clients[id.index].account }
 
 spec fn Scheduler.queue(self, id: ClientId) -> [Waiting<T>] { @clients[id.index].queue.items() }
+
+spec data Tally { total_wait: Int, longest_wait: Int, in_flight: Int, completed: Int }
+
+spec fn Scheduler.tally(self, id: ClientId) -> Tally {
+  Client { total_wait, longest_wait, in_flight, completed, .. } = @clients[id.index]
+  Tally { total_wait, longest_wait, in_flight, completed }
+}
 
 spec fn Scheduler.keeps_others(self, before: Scheduler<T>, id: ClientId) -> Bool {
   @clients.size >= before.clients.size and every index, client in before.clients {
