@@ -105,6 +105,18 @@ pub type Scheduler<T: Owned> {
   lineup: Lineup,
 }
   claim @in_flight <= @depth
+  // Nobody is charged from a point that the virtual time hasn't reached.
+  claim 0 <= @horizon <= @virtual_time and @round_start <= @virtual_time
+  claim every client in @clients { client.account.woke_at <= @virtual_time }
+  // Once all work is done, nobody is in debt.
+  claim every client in @clients {
+    client.in_flight > 0 or client.account.start <= max(@virtual_time, @latest_finish)
+  }
+  claim if @in_flight == 0 and @waiting == 0 {
+    @latest_finish <= @virtual_time
+      and every client in @clients { client.account.start <= @virtual_time }
+  }
+  claim @admitted_in_round <= @depth
   claim every pub method { @depth == old @depth }
   claim every pub method except [add_client] { @clients.size == old @clients.size }
   claim @in_flight == @clients.sum(client => client.in_flight)
@@ -124,6 +136,13 @@ pub type Scheduler<T: Owned> {
 pub fn Scheduler.new(depth: Depth) -> Scheduler<T> {
   claim result.depth == depth and result.in_flight == 0 and result.clients.size == 0
   claim result.time == 0
+  claim result.clocks() == Clocks {
+    virtual_time: 0,
+    horizon: 0,
+    round_start: 0,
+    admitted_in_round: 0,
+    latest_finish: 0,
+  }
 
   Scheduler { depth, clients: [], lineup: Lineup() }
 }
@@ -132,7 +151,7 @@ pub fn Scheduler.add_client(edit self, weights: Weights = Weights {}) -> ClientI
   claim result.index == old @clients.size and @clients.size == old @clients.size + 1
   claim @account(result) == Account(weights) and @queue(result).size == 0
   claim @tally(result) == Tally { total_wait: 0, longest_wait: 0, in_flight: 0, completed: 0 }
-  claim @keeps_others(old self, result) and @virtual_time == old @virtual_time
+  claim @keeps_others(old self, result) and @clocks() == (old self).clocks()
   claim @time == old @time
 
   @clients.push(Client { account: Account(weights), queue: Deque() })
@@ -147,7 +166,7 @@ pub fn Scheduler.submit(edit self, id: ClientId, take item: T, estimate: Demand,
 
   claim fails == (now < old @time)
   claim if fails { identical(self, old self) }
-  claim @keeps_others(old self, id) and @virtual_time == old @virtual_time
+  claim @keeps_others(old self, id) and @clocks() == (old self).clocks()
   claim @account(id).used == (old self).account(id).used
   claim @account(id).prices == (old self).account(id).prices
   claim @in_flight == old @in_flight and @tally(id) == (old self).tally(id)
@@ -161,6 +180,7 @@ pub fn Scheduler.submit(edit self, id: ClientId, take item: T, estimate: Demand,
   claim if succeeds and (old self).queue(id).size == 0 {
     @account(id).woke_at == @virtual_time
       and @account(id).start == max((old self).account(id).start, @virtual_time)
+      and @account(id).keeps_floor((old self).account(id))
   } else {
     @account(id) == (old self).account(id)
   }
@@ -186,7 +206,7 @@ pub fn Scheduler.admit(edit self, now: Time) -> (T, Ticket)? fails ClockWentBack
   claim if fails { identical(self, old self) }
   claim @time == max(old @time, now)
   claim if succeeds and result is none {
-    identical(@clients, old @clients) and @virtual_time == old @virtual_time
+    identical(@clients, old @clients) and @clocks() == (old self).clocks()
   }
 
   // It admits whenever there's room and work.
@@ -220,6 +240,7 @@ pub fn Scheduler.admit(edit self, now: Time) -> (T, Ticket)? fails ClockWentBack
       and @account(id).start == max(before.start, @horizon) + before.prices.charge(ticket.estimate)
       and @account(id).woke_at == before.woke_at
       and @account(id).prices == before.prices
+      and @account(id).keeps_floor(before)
       and @virtual_time == max(old @virtual_time, ticket.virtual_start)
       and @keeps_others(old self, id)
   }
@@ -232,6 +253,24 @@ pub fn Scheduler.admit(edit self, now: Time) -> (T, Ticket)? fails ClockWentBack
       in_flight: before.in_flight + 1,
       completed: before.completed,
     }
+  }
+
+  // Only the end of a round moves the horizon, and only to where that round began.
+  claim if succeeds and result is some((_, ticket)) {
+    before = (old self).clocks()
+    is_new_round = before.admitted_in_round == @depth
+    ticket.horizon == @horizon
+      and @clocks() == Clocks {
+        virtual_time: max(before.virtual_time, ticket.virtual_start),
+        horizon: if is_new_round {
+          max(before.horizon, before.round_start)
+        } else {
+          before.horizon
+        },
+        round_start: if is_new_round { before.virtual_time } else { before.round_start },
+        admitted_in_round: if is_new_round { 1 } else { before.admitted_in_round + 1 },
+        latest_finish: before.latest_finish,
+      }
   }
 
   @advance_clock(now)
@@ -261,7 +300,9 @@ pub fn Scheduler.admit(edit self, now: Time) -> (T, Ticket)? fails ClockWentBack
 
 // Corrects an item's estimate to the ticks that it consumed. Items may complete in any order.
 pub fn Scheduler.complete(edit self, take ticket: Ticket, actual: Demand) {
+  // Only another scheduler's ticket can break these.
   require ticket.client.index < @clients.size
+  require ticket.virtual_start <= @virtual_time and ticket.horizon <= @horizon
 
   spec id = (old ticket).client
   spec estimate = (old ticket).estimate
@@ -276,7 +317,26 @@ pub fn Scheduler.complete(edit self, take ticket: Ticket, actual: Demand) {
   )
   claim @account(id).woke_at == before.woke_at and @account(id).prices == before.prices
   claim identical(@queue(id), (old self).queue(id)) and @keeps_others(old self, id)
-  claim @virtual_time >= old @virtual_time
+  claim @account(id).raises_floor(before, (old ticket).horizon, before.prices.charge(actual))
+  claim @horizon == max(old @horizon, (old ticket).virtual_start)
+  claim @round_start == old @round_start and @admitted_in_round == old @admitted_in_round
+
+  // The virtual time moves only when all work is done, and then to the latest clock that a client
+  // had with no estimate in it.
+  claim @latest_finish
+    == if @tally(id).in_flight == 0 {
+      max(old @latest_finish, @account(id).start)
+    } else {
+      old @latest_finish
+    }
+
+  claim @virtual_time
+    == if @in_flight == 0 and @waiting == 0 {
+      max(old @virtual_time, @latest_finish)
+    } else {
+      old @virtual_time
+    }
+
   claim @in_flight == old @in_flight - 1 and @time == old @time
   claim @tally(id)
     == Tally { ..tally, in_flight: tally.in_flight - 1, completed: tally.completed + 1 }
@@ -344,6 +404,19 @@ fn Scheduler.advance_clock(edit self, now: Time) {
 spec fn Scheduler.account(self, id: ClientId) -> Account { @clients[id.index].account }
 
 spec fn Scheduler.queue(self, id: ClientId) -> [Waiting<T>] { @clients[id.index].queue.items() }
+
+spec data Clocks {
+  virtual_time: Int,
+  horizon: Int,
+  round_start: Int,
+  admitted_in_round: Int,
+  latest_finish: Int,
+}
+
+spec fn Scheduler.clocks(self) -> Clocks {
+  Scheduler { virtual_time, horizon, round_start, admitted_in_round, latest_finish, .. } = self
+  Clocks { virtual_time, horizon, round_start, admitted_in_round, latest_finish }
+}
 
 spec data Tally { total_wait: Int, longest_wait: Int, in_flight: Int, completed: Int }
 

@@ -1,3 +1,6 @@
+import sim
+import tasks
+
 fn Scheduler.submit_many<T: Owned + Copy>(
   edit self,
   id: ClientId,
@@ -137,4 +140,18 @@ test "totals beyond an Int stay exact" {
   report = scheduler.report(ann)
   expect report.used == Usage { disk: i128(1 << 56) * 1000 } and report.bottleneck == :disk
   expect report.total_wait == i128(Int.max_value()) * 1000
+}
+
+fn complete_foreign_ticket() {
+  var here = Scheduler<Text>.new(1), there = Scheduler<Text>.new(2)
+  here.submit_many(here.add_client(), "a", 1, Demand { disk: 5 })
+  there.submit_many(there.add_client(), "b", 2, Demand { disk: 5 })
+  _ = here.admit(0)
+  _ = there.admit(0)
+  if there.admit(0) is some((_, foreign)) { here.complete(foreign, Demand {}) }
+}
+
+test "a ticket from another scheduler can't move the horizon past the virtual time" {
+  sim.allow_panics(1)
+  expect tasks.isolated(() => complete_foreign_ticket()) fails tasks.StopReport { .. }
 }

@@ -34,7 +34,7 @@ pub fn Account.new(weights: Weights) -> Account {
 pub fn Account.wake(edit self, virtual_time: VirtualTime) {
   claim @start == max(old @start, virtual_time) and @woke_at == virtual_time
   claim @used == old @used and @prices == old @prices
-  claim @floor == old @floor and @floor_base == old @floor_base
+  claim @keeps_floor(old self)
 
   @start = max(@start, virtual_time)
   @woke_at = virtual_time
@@ -49,7 +49,7 @@ pub fn Account.charge(edit self, estimate: Demand, horizon: VirtualTime) {
   claim @start == max(old @start, horizon) + @prices.charge(estimate)
   claim is_adjusted(old @used, @used, estimate, Demand {})
   claim @woke_at == old @woke_at and @prices == old @prices
-  claim @floor == old @floor and @floor_base == old @floor_base
+  claim @keeps_floor(old self)
 
   @start = max(@start, horizon) + @prices.charge(estimate)
   @used.processor += estimate.processor
@@ -66,14 +66,7 @@ pub fn Account.correct(edit self, estimate: Demand, actual: Demand, horizon: Vir
   spec corrected = old @start - (old @prices).charge(estimate) + (old @prices).charge(actual)
 
   claim @start == max(corrected, max(@woke_at, @floor))
-  claim @floor_base == if horizon > old @floor { horizon } else { old @floor_base }
-  claim @floor
-    == if horizon >= old @floor_base {
-      max(old @floor, horizon) + @prices.charge(actual)
-    } else {
-      old @floor
-    }
-
+  claim @raises_floor(old self, horizon, @prices.charge(actual))
   claim is_adjusted(old @used, @used, actual, estimate)
   claim @woke_at == old @woke_at and @prices == old @prices
 
@@ -90,4 +83,19 @@ pub spec fn is_adjusted(before: Usage, after: Usage, added: Demand, removed: Dem
   after.processor == before.processor + added.processor - removed.processor
     and after.disk == before.disk + added.disk - removed.disk
     and after.graphics == before.graphics + added.graphics - removed.graphics
+}
+
+pub spec fn Account.keeps_floor(self, before: Account) -> Bool {
+  @floor == before.floor and @floor_base == before.floor_base
+}
+
+// An item that was admitted before the base isn't counted, since the base may already include it.
+pub spec fn Account.raises_floor(self, before: Account, horizon: Int, cost: Int) -> Bool {
+  if horizon > before.floor {
+    @floor_base == horizon and @floor == horizon + cost
+  } else if horizon >= before.floor_base {
+    @floor_base == before.floor_base and @floor == before.floor + cost
+  } else {
+    @keeps_floor(before)
+  }
 }
