@@ -67,7 +67,7 @@ pub data Report {
   completed: Int,
 }
 
-type Waiting<T: Owned> { item: T, estimate: Demand, number: Int, submitted_at: Time }
+internal data Waiting<T: Owned> { item: T, estimate: Demand, number: Int, submitted_at: Time }
 
 type Client<T: Owned> {
   account: Account,
@@ -401,9 +401,13 @@ fn Scheduler.advance_clock(edit self, now: Time) {
 
 // The claims above are written in these terms.
 
-spec fn Scheduler.account(self, id: ClientId) -> Account { @clients[id.index].account }
+internal spec fn Scheduler.has(self, id: ClientId) -> Bool { id.index < @clients.size }
 
-spec fn Scheduler.queue(self, id: ClientId) -> [Waiting<T>] { @clients[id.index].queue.items() }
+internal spec fn Scheduler.account(self, id: ClientId) -> Account { @clients[id.index].account }
+
+internal spec fn Scheduler.queue(self, id: ClientId) -> [Waiting<T>] {
+  @clients[id.index].queue.items()
+}
 
 spec data Clocks {
   virtual_time: Int,
@@ -418,9 +422,9 @@ spec fn Scheduler.clocks(self) -> Clocks {
   Clocks { virtual_time, horizon, round_start, admitted_in_round, latest_finish }
 }
 
-spec data Tally { total_wait: Int, longest_wait: Int, in_flight: Int, completed: Int }
+internal spec data Tally { total_wait: Int, longest_wait: Int, in_flight: Int, completed: Int }
 
-spec fn Scheduler.tally(self, id: ClientId) -> Tally {
+internal spec fn Scheduler.tally(self, id: ClientId) -> Tally {
   Client { total_wait, longest_wait, in_flight, completed, .. } = @clients[id.index]
   Tally { total_wait, longest_wait, in_flight, completed }
 }

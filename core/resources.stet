@@ -93,3 +93,11 @@ pub spec fn Prices.cost_of(self, used: Usage, resource: Resource) -> Int {
     :graphics => used.graphics * @graphics
   }
 }
+
+pub spec fn Usage.of(self, resource: Resource) -> Int {
+  match resource {
+    :processor => @processor
+    :disk => @disk
+    :graphics => @graphics
+  }
+}

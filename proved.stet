@@ -1,0 +1,92 @@
+// Rules about whole runs. This file is only here for its proofs, and users can't import it.
+//
+// A Run is any caller that gives each ticket back to the scheduler that issued it. It makes the
+// real calls, and keeps its own records of one client, the watched one. Its claims hold at the
+// start and after each call, so they hold after any calls in any order.
+import ./drfq { ClientId, Demand, Depth, Resource, Scheduler, Ticket, Time, Weights }
+
+pub type Run {
+  scheduler: Scheduler<Int>,
+  tickets: List<Ticket> = [],
+  watched: ClientId,
+
+  // The watched client's items, as they were submitted and as they came out.
+  submitted: List<Submission> = [],
+  admitted: List<Admission> = [],
+  consumed: List<Demand> = [],
+}
+  claim @scheduler.has(@watched) and @scheduler.in_flight == @tickets.size
+
+  // Its items come out in the order that they went in, each once, and the rest are still waiting.
+  claim @admitted.size + @scheduler.queue(@watched).size == @submitted.size
+  claim every at, admission in @admitted {
+    admission.item == @submitted[at].item and admission.waited == admission.at - @submitted[at].at
+  }
+  claim every at, waiting in @scheduler.queue(@watched) {
+    submission = @submitted[@admitted.size + at]
+    waiting.item == submission.item and waiting.submitted_at == submission.at
+  }
+
+  // Its recorded use is what it consumed, plus the estimates of the tickets that aren't back yet.
+  claim every resource: Resource {
+    @scheduler.account(@watched).used.of(resource)
+      == @consumed.sum(actual => actual.of(resource))
+        + @tickets.sum(ticket => if ticket.client == @watched {
+          ticket.estimate.of(resource)
+        } else {
+          0
+        })
+  }
+
+  // Its waiting times and counts are those of its items.
+  claim @scheduler.tally(@watched).total_wait == @admitted.sum(admission => admission.waited)
+  claim is_longest(@scheduler.tally(@watched).longest_wait, @admitted)
+  claim @scheduler.tally(@watched).in_flight == @tickets.count(ticket => ticket.client == @watched)
+  claim @scheduler.tally(@watched).completed == @consumed.size
+
+data Submission { item: Int, at: Time }
+data Admission { item: Int, at: Time, waited: Time }
+
+// The watched client can have any id, since `others` are added before it.
+pub fn Run.new(depth: Depth, others: [Weights], weights: Weights) -> Run {
+  var scheduler = Scheduler<Int>.new(depth)
+  for each_weights in others { _ = scheduler.add_client(each_weights) }
+  watched = scheduler.add_client(weights)
+  Run { scheduler, watched }
+}
+
+pub fn Run.add_client(edit self, weights: Weights) -> ClientId { @scheduler.add_client(weights) }
+
+pub fn Run.submit(edit self, id: ClientId, item: Int, estimate: Demand, now: Time) {
+  @scheduler.submit(id, item, estimate, now)
+  if id == @watched { @submitted.push(Submission { item, at: now }) }
+}
+
+pub fn Run.admit(edit self, now: Time) {
+  (item, ticket) = @scheduler.admit(now) else return
+  if ticket.client == @watched {
+    @admitted.push(Admission { item, at: now, waited: ticket.waited })
+  }
+
+  @tickets.push(ticket)
+}
+
+// Completes any one of the items in flight.
+pub fn Run.complete(edit self, at: Size, actual: Demand) {
+  ticket = @tickets.remove(at)
+  if ticket.client == @watched { @consumed.push(actual) }
+  @scheduler.complete(ticket, actual)
+}
+
+// This is the spec's rule, in terms of what a caller reads.
+pub proof fn use_is_exact_after_corrections(run: Run, resource: Resource) {
+  claim if run.scheduler.report(run.watched) returns report {
+    report.in_flight > 0
+      or report.used.of(resource) == run.consumed.sum(actual => actual.of(resource))
+  }
+}
+
+spec fn is_longest(wait: Int, admitted: [Admission]) -> Bool {
+  (every admission in admitted { admission.waited <= wait })
+    and (wait == 0 or any admission in admitted { admission.waited == wait })
+}
