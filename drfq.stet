@@ -45,7 +45,7 @@ pub unique type Ticket {
   pub readonly waited: Time,
 
   // The scheduler's horizon when the item was admitted.
-  horizon: VirtualTime,
+  internal readonly horizon: VirtualTime,
 }
 
 pub data Report {
@@ -409,7 +409,7 @@ internal spec fn Scheduler.queue(self, id: ClientId) -> [Waiting<T>] {
   @clients[id.index].queue.items()
 }
 
-spec data Clocks {
+internal spec data Clocks {
   virtual_time: Int,
   horizon: Int,
   round_start: Int,
@@ -417,7 +417,7 @@ spec data Clocks {
   latest_finish: Int,
 }
 
-spec fn Scheduler.clocks(self) -> Clocks {
+internal spec fn Scheduler.clocks(self) -> Clocks {
   Scheduler { virtual_time, horizon, round_start, admitted_in_round, latest_finish, .. } = self
   Clocks { virtual_time, horizon, round_start, admitted_in_round, latest_finish }
 }

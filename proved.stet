@@ -3,7 +3,10 @@
 // A Run is any caller that gives each ticket back to the scheduler that issued it. It makes the
 // real calls, and keeps its own records of one client, the watched one. Its claims hold at the
 // start and after each call, so they hold after any calls in any order.
-import ./drfq { ClientId, Demand, Depth, Resource, Scheduler, Ticket, Time, Weights }
+part proofs/run
+
+import ./core/resources { Prices }
+import ./drfq { ClientId, Demand, Depth, Resource, Scheduler, Ticket, Time, VirtualTime, Weights }
 
 pub type Run {
   scheduler: Scheduler<Int>,
@@ -14,6 +17,12 @@ pub type Run {
   submitted: List<Submission> = [],
   admitted: List<Admission> = [],
   consumed: List<Demand> = [],
+
+  // What its clock should be if it never overestimates: the virtual time at which it last resumed,
+  // or its clock then if that's later, plus what its items have cost since.
+  prices: Prices,
+  fair_clock: VirtualTime = 0,
+  has_overestimated: Bool = false,
 }
   claim @scheduler.has(@watched) and @scheduler.in_flight == @tickets.size
 
@@ -44,6 +53,22 @@ pub type Run {
   claim @scheduler.tally(@watched).in_flight == @tickets.count(ticket => ticket.client == @watched)
   claim @scheduler.tally(@watched).completed == @consumed.size
 
+  // Whatever the others do, a client that never overestimates pays for its own items and no more,
+  // and the virtual time never passes it while it waits.
+  claim @scheduler.account(@watched).prices == @prices
+  claim if not @has_overestimated {
+    @scheduler.account(@watched).start == @fair_clock
+      and (@scheduler.queue(@watched).size == 0 or @scheduler.virtual_time <= @fair_clock)
+  }
+  claim @has_overestimated or leaves_room(@scheduler.account(@watched), @tickets, @watched)
+
+  // A ticket always meets the requirements of `complete`.
+  claim every ticket in @tickets {
+    @scheduler.has(ticket.client)
+      and ticket.virtual_start <= @scheduler.virtual_time
+      and 0 <= ticket.horizon <= @scheduler.clocks().horizon
+  }
+
 data Submission { item: Int, at: Time }
 data Admission { item: Int, at: Time, waited: Time }
 
@@ -52,20 +77,33 @@ pub fn Run.new(depth: Depth, others: [Weights], weights: Weights) -> Run {
   var scheduler = Scheduler<Int>.new(depth)
   for each_weights in others { _ = scheduler.add_client(each_weights) }
   watched = scheduler.add_client(weights)
-  Run { scheduler, watched }
+  Run { scheduler, watched, prices: Prices(weights) }
 }
 
 pub fn Run.add_client(edit self, weights: Weights) -> ClientId { @scheduler.add_client(weights) }
 
 pub fn Run.submit(edit self, id: ClientId, item: Int, estimate: Demand, now: Time) {
   @scheduler.submit(id, item, estimate, now)
-  if id == @watched { @submitted.push(Submission { item, at: now }) }
+  if id != @watched { return }
+  if @submitted.size == @admitted.size { @fair_clock = max(@fair_clock, @scheduler.virtual_time) }
+  @submitted.push(Submission { item, at: now })
 }
 
 pub fn Run.admit(edit self, now: Time) {
   (item, ticket) = @scheduler.admit(now) else return
   if ticket.client == @watched {
     @admitted.push(Admission { item, at: now, waited: ticket.waited })
+    @fair_clock += @prices.charge(ticket.estimate)
+  }
+
+  proof if not @has_overestimated {
+    admission_leaves_room(
+      (old @scheduler).account(@watched),
+      @scheduler.account(@watched),
+      @tickets,
+      @watched,
+      ticket,
+    )
   }
 
   @tickets.push(ticket)
@@ -74,8 +112,24 @@ pub fn Run.admit(edit self, now: Time) {
 // Completes any one of the items in flight.
 pub fn Run.complete(edit self, at: Size, actual: Demand) {
   ticket = @tickets.remove(at)
-  if ticket.client == @watched { @consumed.push(actual) }
+  if ticket.client == @watched {
+    @consumed.push(actual)
+    correction = @prices.charge(actual) - @prices.charge(ticket.estimate)
+    @fair_clock += correction
+    if correction < 0 { @has_overestimated = true }
+  }
+
   @scheduler.complete(ticket, actual)
+  proof if not @has_overestimated {
+    completion_leaves_room(
+      (old @scheduler).account(@watched),
+      @scheduler.account(@watched),
+      old @tickets,
+      @watched,
+      at,
+      @prices.charge(actual),
+    )
+  }
 }
 
 // This is the spec's rule, in terms of what a caller reads.
