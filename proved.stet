@@ -23,6 +23,10 @@ pub type Run {
   prices: Prices,
   fair_clock: VirtualTime = 0,
   has_overestimated: Bool = false,
+
+  // A rival's clock, and how often the watched client has since been admitted at or before it.
+  mark: VirtualTime = 0,
+  passes: Passes = Passes {},
 }
   claim @scheduler.has(@watched) and @scheduler.in_flight == @tickets.size
 
@@ -62,6 +66,12 @@ pub type Run {
   }
   claim @has_overestimated or leaves_room(@scheduler.account(@watched), @tickets, @watched)
 
+  // Whatever it estimates, it gets at most three depths of items in ahead of a rival, provided that
+  // each of them consumes something.
+  claim @passes.had_free_item or @passes.early + @passes.late <= 3 * @scheduler.depth
+  claim @mark <= @scheduler.virtual_time and horizon_gains(@scheduler, @mark, @passes.early)
+  claim @passes.had_free_item or floor_gains(@scheduler, @tickets, @watched, @mark, @passes.late)
+
   // A ticket always meets the requirements of `complete`.
   claim every ticket in @tickets {
     @scheduler.has(ticket.client)
@@ -71,6 +81,9 @@ pub type Run {
 
 data Submission { item: Int, at: Time }
 data Admission { item: Int, at: Time, waited: Time }
+
+// The early passes come before the horizon reaches the mark, and the late ones after.
+data Passes { early: Size = 0, late: Size = 0, had_free_item: Bool = false }
 
 // The watched client can have any id, since `others` are added before it.
 pub fn Run.new(depth: Depth, others: [Weights], weights: Weights) -> Run {
@@ -82,6 +95,14 @@ pub fn Run.new(depth: Depth, others: [Weights], weights: Weights) -> Run {
 
 pub fn Run.add_client(edit self, weights: Weights) -> ClientId { @scheduler.add_client(weights) }
 
+// Starts to count passes of any clock that the virtual time has reached, such as a newcomer's.
+pub fn Run.set_mark(edit self, mark: VirtualTime) {
+  require mark <= @scheduler.virtual_time
+
+  @mark = mark
+  @passes = Passes {}
+}
+
 pub fn Run.submit(edit self, id: ClientId, item: Int, estimate: Demand, now: Time) {
   @scheduler.submit(id, item, estimate, now)
   if id != @watched { return }
@@ -90,10 +111,22 @@ pub fn Run.submit(edit self, id: ClientId, item: Int, estimate: Demand, now: Tim
 }
 
 pub fn Run.admit(edit self, now: Time) {
+  // No admission ahead of a rival who's waiting at the mark goes uncounted.
+  claim every rival: ClientId {
+    before = old @scheduler
+    if before.has(rival) and before.queue(rival).size > 0 and before.account(rival).start <= @mark {
+      @passes.early + @passes.late - old (@passes.early + @passes.late)
+        == @admitted.size - old @admitted.size
+    }
+  }
+
   (item, ticket) = @scheduler.admit(now) else return
   if ticket.client == @watched {
     @admitted.push(Admission { item, at: now, waited: ticket.waited })
     @fair_clock += @prices.charge(ticket.estimate)
+    if ticket.virtual_start <= @mark {
+      if ticket.horizon < @mark { @passes.early += 1 } else { @passes.late += 1 }
+    }
   }
 
   proof if not @has_overestimated {
@@ -117,6 +150,7 @@ pub fn Run.complete(edit self, at: Size, actual: Demand) {
     correction = @prices.charge(actual) - @prices.charge(ticket.estimate)
     @fair_clock += correction
     if correction < 0 { @has_overestimated = true }
+    if actual == Demand {} { @passes.had_free_item = true }
   }
 
   @scheduler.complete(ticket, actual)

@@ -1,7 +1,38 @@
-// Why the floor never lifts the clock of a client that doesn't overestimate.
+// What the proofs about a Run keep track of.
 part of proved
 
 import ../core/account { Account }
+
+// The horizon reaches the mark by the end of the first round that began at or after it.
+spec fn horizon_gains(scheduler: Scheduler<Int>, mark: Int, early: Int) -> Bool {
+  clocks = scheduler.clocks()
+  early
+    <= if clocks.horizon >= mark {
+      2 * scheduler.depth
+    } else if clocks.round_start >= mark {
+      scheduler.depth + clocks.admitted_in_round
+    } else {
+      clocks.admitted_in_round
+    }
+}
+
+// The late passes are all in flight, until the first to complete takes the floor past the mark.
+spec fn floor_gains(
+  scheduler: Scheduler<Int>,
+  tickets: [Ticket],
+  id: ClientId,
+  mark: Int,
+  late: Int,
+) -> Bool {
+  late
+    <= if scheduler.account(id).floor > mark {
+      scheduler.depth
+    } else {
+      tickets.count(ticket => ticket.client == id and ticket.horizon >= mark)
+    }
+}
+
+// The rest shows that the floor never lifts the clock of a client that doesn't overestimate.
 
 spec fn charge_since(ticket: Ticket, id: ClientId, prices: Prices, horizon: Int) -> Int {
   claim result >= 0
