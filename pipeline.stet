@@ -35,6 +35,12 @@ pub type Pipeline<T: Owned> {
   claim @stages[0].begun() == @flights.size and @flights.size == @scheduler.in_flight
   claim @stages[1].begun() <= @stages[0].passed and @stages[2].begun() <= @stages[1].passed
   claim @stages[2].passed == 0
+  // It has no ticks yet from the resources that are still to finish it.
+  claim every at, flight in @flights.items() {
+    (at < @stages[0].passed or flight.actual.processor == 0)
+      and (at < @stages[1].passed or flight.actual.disk == 0)
+      and flight.actual.graphics == 0
+  }
 
 // `depth` is the most items that may be at the resources or between them.
 pub fn Pipeline.new(depth: Depth) -> Pipeline<T> {
@@ -107,6 +113,21 @@ pub fn Pipeline.finish(edit self, resource: Resource, ticks: Ticks) -> Completed
   claim fails == not before.is_busy
   claim if fails { identical(self, old self) }
   claim not @stages[Int(resource)].is_busy
+
+  // The ticks go to the item that the resource was running, and to no other.
+  claim if succeeds and resource != :graphics {
+    flight = (old @flights)[before.passed]
+    actual = if resource == :processor {
+      Demand { ..flight.actual, processor: ticks }
+    } else {
+      Demand { ..flight.actual, disk: ticks }
+    }
+
+    identical(
+      @flights.items(),
+      (old @flights).items().with_item_at(before.passed, Flight { ..flight, actual }),
+    ) and identical(@scheduler, old @scheduler)
+  }
 
   // Each item comes out as it's finished by the graphics engine, with the ticks that it was given.
   claim if succeeds { (result is not none) == (resource == :graphics) }

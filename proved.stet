@@ -6,7 +6,10 @@
 part proofs/run
 
 import ./core/resources { Prices }
-import ./drfq { ClientId, Demand, Depth, Resource, Scheduler, Ticket, Time, VirtualTime, Weights }
+import ./drfq {
+  ClientId, Demand, Depth, Resource, Scheduler, Ticket, Time, Ticks, VirtualTime, Weights,
+}
+import ./pipeline { Flight, Pipeline }
 
 pub type Run {
   scheduler: Scheduler<Int>,
@@ -177,4 +180,98 @@ pub proof fn use_is_exact_after_corrections(run: Run, resource: Resource) {
 spec fn is_longest(wait: Int, admitted: [Admission]) -> Bool {
   (every admission in admitted { admission.waited <= wait })
     and (wait == 0 or any admission in admitted { admission.waited == wait })
+}
+
+// A PipelineRun is the same for a Pipeline. Each item is just its client's id, and the caller knows
+// only what `start` told it to run.
+pub type PipelineRun {
+  pipeline: Pipeline<ClientId>,
+  watched: ClientId,
+  running: [ClientId?; 3] = [none; 3],
+
+  // The ticks that were given to `finish` for the watched client's items.
+  consumed: List<(Resource, Ticks)> = [],
+}
+  claim @pipeline.scheduler.has(@watched)
+
+  // For each item in flight, recorded use has the estimate in place of the ticks consumed so far.
+  claim every resource: Resource {
+    @pipeline.scheduler.account(@watched).used.of(resource)
+      == ticks_of(@consumed, resource) + uncorrected(@pipeline.flights.items(), @watched, resource)
+  }
+  claim @pipeline.scheduler.tally(@watched).in_flight
+    == @pipeline.flights.items().count(flight => flight.ticket.client == @watched)
+  claim knows_owners(@pipeline, @running)
+
+pub fn PipelineRun.new(depth: Depth, others: [Weights], weights: Weights) -> PipelineRun {
+  var pipeline = Pipeline<ClientId>.new(depth)
+  for each_weights in others {
+    invariant knows_owners(pipeline, [none; 3]) and pipeline.flights.size == 0
+
+    _ = pipeline.add_client(each_weights)
+  }
+
+  watched = pipeline.add_client(weights)
+  PipelineRun { pipeline, watched }
+}
+
+pub fn PipelineRun.add_client(edit self, weights: Weights) -> ClientId {
+  @pipeline.add_client(weights)
+}
+
+pub fn PipelineRun.submit(edit self, id: ClientId, estimate: Demand, now: Time) {
+  @pipeline.submit(id, id, estimate, now)
+}
+
+pub fn PipelineRun.start(edit self, resource: Resource, now: Time) {
+  if @pipeline.start(resource, now) is some(owner) { @running[Int(resource)] = owner }
+}
+
+pub fn PipelineRun.finish(edit self, resource: Resource, ticks: Ticks) {
+  claim fails == ((old @running)[Int(resource)] is none)
+
+  _ = @pipeline.finish(resource, ticks)
+  spec after = @pipeline.flights.items()
+  prove every other: Resource {
+    spent = if other == resource and @running[Int(resource)] == @watched { ticks } else { 0 }
+    @pipeline.scheduler.account(@watched).used.of(other) - uncorrected(after, @watched, other)
+      == ticks_of(@consumed, other) + spent
+  } by {
+    cases resource
+  }
+
+  if @running[Int(resource)] == @watched { @consumed.push((resource, ticks)) }
+  @running[Int(resource)] = none
+}
+
+pub proof fn pipeline_use_is_exact_after_corrections(run: PipelineRun, resource: Resource) {
+  claim if run.pipeline.report(run.watched) returns report {
+    report.in_flight > 0 or report.used.of(resource) == ticks_of(run.consumed, resource)
+  }
+}
+
+spec fn ticks_of(consumed: [(Resource, Ticks)], resource: Resource) -> Int {
+  consumed.sum(((used, ticks)) => if used == resource { ticks } else { 0 })
+}
+
+spec fn uncorrected(flights: [Flight<ClientId>], id: ClientId, resource: Resource) -> Int {
+  flights.sum(flight => if flight.ticket.client == id {
+    flight.ticket.estimate.of(resource) - flight.actual.of(resource)
+  } else {
+    0
+  })
+}
+
+// Each item is with its own client, and the caller knows whose is running.
+spec fn knows_owners(pipeline: Pipeline<ClientId>, running: [ClientId?]) -> Bool {
+  scheduler = pipeline.scheduler
+  flights = pipeline.flights.items()
+  (every id: ClientId {
+    not scheduler.has(id) or every waiting in scheduler.queue(id) { waiting.item == id }
+  })
+    and (every flight in flights { flight.item == flight.ticket.client })
+    and running.size == 3
+    and every at, stage in pipeline.stages {
+      running[at] == if stage.is_busy { some(flights[stage.passed].item) } else { none }
+    }
 }
