@@ -236,8 +236,6 @@ pub fn PipelineRun.finish(edit self, resource: Resource, ticks: Ticks) {
     spent = if other == resource and @running[Int(resource)] == @watched { ticks } else { 0 }
     @pipeline.scheduler.account(@watched).used.of(other) - uncorrected(after, @watched, other)
       == ticks_of(@consumed, other) + spent
-  } by {
-    cases resource
   }
 
   if @running[Int(resource)] == @watched { @consumed.push((resource, ticks)) }

@@ -104,6 +104,8 @@ fn Slots.sift_up(edit self, from: Size, entry: Entry) {
   var hole = from
   while hole > 0 {
     invariant @has_hole(hole, entry.client) and fits_above_children(@entries, hole, entry)
+
+    // Moving the hole loses nobody else's entry.
     invariant @keeps_entries(old self, from, hole, entry.client)
 
     parent = (hole - 1) / arity
@@ -123,6 +125,8 @@ fn Slots.sift_down(edit self, from: Size, entry: Entry) {
   var hole = from
   while hole * arity + 1 < @entries.size {
     invariant @has_hole(hole, entry.client) and fits_below_parent(@entries, hole, entry)
+
+    // Moving the hole loses nobody else's entry.
     invariant @keeps_entries(old self, from, hole, entry.client)
 
     earliest = earliest_sibling(@entries, hole * arity + 1)
@@ -145,9 +149,6 @@ inline fn earliest_sibling(entries: [Entry], first: Size) -> Size {
   if first + arity > entries.size {
     var earliest = first
     for at in first + 1..entries.size {
-      invariant first <= earliest < at
-        and every seen in first..at { not precedes(entries[seen], entries[earliest]) }
-
       if entries[at].is_before(entries[earliest]) { earliest = at }
     }
 

@@ -76,18 +76,6 @@ proof fn admission_leaves_room(
     }
 
   claim leaves_room(after, tickets + [added], id)
-
-  prove every ticket in tickets {
-    charges_since(tickets + [added], id, before.prices, ticket.horizon)
-      == charges_since(tickets, id, before.prices, ticket.horizon)
-        + charge_since(added, id, before.prices, ticket.horizon)
-  }
-
-  if any ticket in tickets { ticket.client == id and ticket.horizon == added.horizon } {
-    prove added.horizon + charges_since(tickets, id, before.prices, added.horizon) <= before.start
-  } else {
-    prove charges_since(tickets, id, before.prices, added.horizon) == 0
-  }
 }
 
 proof fn completion_leaves_room(
@@ -112,14 +100,4 @@ proof fn completion_leaves_room(
   claim leaves_room(after, tickets.without(at), id)
   claim tickets[at].client != id
     or after.start == before.start - before.prices.charge(tickets[at].estimate) + cost
-
-  prove every ticket in tickets {
-    charges_since(tickets.without(at), id, before.prices, ticket.horizon)
-      == charges_since(tickets, id, before.prices, ticket.horizon)
-        - charge_since(tickets[at], id, before.prices, ticket.horizon)
-  }
-
-  prove charges_since(tickets.without(at), id, before.prices, before.floor_base)
-    == charges_since(tickets, id, before.prices, before.floor_base)
-      - charge_since(tickets[at], id, before.prices, before.floor_base)
 }
