@@ -6,6 +6,7 @@
 
 pub module
 
+import ./core/resources { Prices }
 import ./drfq {
   ClientId, ClockWentBack, Demand, Depth, Report, Resource, Scheduler, Ticket, Ticks, Time, Weights,
 }
@@ -51,6 +52,7 @@ pub fn Pipeline.new(depth: Depth) -> Pipeline<T> {
 
 pub fn Pipeline.add_client(edit self, weights: Weights = Weights {}) -> ClientId {
   claim identical(self, Pipeline { ..old self, scheduler: @scheduler })
+  claim not (old @scheduler).has(result) and @scheduler.account(result).prices == Prices(weights)
 
   @scheduler.add_client(weights)
 }
@@ -58,6 +60,12 @@ pub fn Pipeline.add_client(edit self, weights: Weights = Weights {}) -> ClientId
 pub fn Pipeline.submit(edit self, id: ClientId, take item: T, estimate: Demand, now: Time)
     fails ClockWentBack {
   claim identical(self, Pipeline { ..old self, scheduler: @scheduler })
+  claim if succeeds {
+    @scheduler.queue(id).last() is some(added)
+      and identical(added.item, old item)
+      and added.estimate == estimate
+      and added.submitted_at == now
+  }
 
   @scheduler.submit(id, item, estimate, now)
 }
@@ -90,6 +98,13 @@ fn Pipeline.begin(edit self, resource: Resource, now: Time) -> Size? fails Clock
   }
 
   claim identical(@flights.items()[..old @flights.size], (old @flights).items())
+
+  // What the processor begins is the oldest item of its client's, and its wait ends now.
+  claim if succeeds and resource == :processor and result is some(position) {
+    flight = @flights[position]
+    oldest = (old @scheduler).queue(flight.ticket.client)[0]
+    identical(flight.item, oldest.item) and flight.ticket.waited == now - oldest.submitted_at
+  }
 
   at = Int(resource)
   if @stages[at].is_busy { return none }

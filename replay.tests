@@ -72,3 +72,17 @@ test "every job completes, and use is what was consumed" (
     }
   }
 }
+
+test "a client's weight counts only on the resource that it's for" {
+  (weights, resource) = each(
+    (Weights { processor: 2 }, Resource.processor),
+    (Weights { disk: 2 }, Resource.disk),
+    (Weights { graphics: 2 }, Resource.graphics),
+  )
+  demands = [Demand { processor: 10 }, Demand { disk: 10 }, Demand { graphics: 10 }]
+  demand = demands[each(0..3)]
+  jobs = List.filled_by(120, at => exact(at % 2, 0, demand))
+  reports = run([weights, Weights {}], jobs, depth: 1, until: 600).reports
+  expected = if demand.of(resource) > 0 { [40, 20] } else { [30, 30] }
+  expect reports.map(report => report.completed) == expected
+}
