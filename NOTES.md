@@ -6,6 +6,9 @@
   (README.md has figures). It's idle whenever all its items are in flight, and giving it back the
   turns that it missed would be credit for idling. A least charge for each item would stop a steady
   estimate of 0, but not overestimates that move the virtual time on and are then refunded.
+- **Should an estimate be limited to less than 2^56 ticks?** Here it isn't. An overestimate can
+  move the virtual time on for good, so about three billion of the largest would overflow it, which
+  panics. A caller that takes estimates from people it doesn't trust should cap them.
 - **Whose weight is in "weighted demand"?** Here each client has a weight for each resource, and a
   demand is divided by it. One weight for a client, or one for a resource, is a special case.
 - **How much of an overestimate comes back?** Recorded use is always corrected in full. The place
@@ -23,6 +26,7 @@
 4. Being idle never builds up credit.
 5. After corrections, my recorded use of each resource is the ticks that I really consumed.
 6. Nobody can shut me out by giving wrong estimates.
+7. If I never overestimate, I'm charged for my own items and no more.
 
 ## Other rules
 - A client is idle whenever it has nothing waiting, even with items in flight. No refund takes it

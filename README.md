@@ -45,7 +45,8 @@ demo/main.stet shows four artists sharing a server. Build it with
 `stet build demo/main.stet -o tmp/demo`, and run `tmp/demo`.
 
 A weight is from 1 to 2^20, and can differ by resource. An item takes up to 2^56 ticks of each
-resource, and the clocks hold 2^87 in all. Clients can't be removed, and items can't be canceled.
+resource, and the clocks hold 2^87 in all, which overestimates can use up too. Clients can't be
+removed, and items can't be canceled.
 
 ## Wrong estimates
 These are results of tests, with two clients whose items all consume the same and complete in order.
@@ -57,8 +58,8 @@ These are results of tests, with two clients whose items all consume the same an
   0, and 22% against a mix of huge ones and zeros.
 - You aren't shut out, even with one item: fewer than 3 × `depth` others complete between two of
   yours.
-- If both queues are long, your own estimates cost you nothing if they're low, or up to twice too
-  high. Ones that are many times too high can cost you turns, and NOTES.md says why.
+- If both queues are long, a steady estimate that's low, or up to twice too high, costs its own
+  client at most `depth` turns. One that's many times too high can cost more, and NOTES.md says why.
 
 ## Speed
 A `Scheduler`'s call takes amortized time that's logarithmic in the number of clients.
@@ -69,24 +70,48 @@ bench/main.stet times an item's submission, admission and correction together, w
 | Time for an item | 100 ns | 120 ns | 300 ns | 1,000 ns |
 
 ## What's proved
-These are about each call of the `Scheduler` that returns.
+For each call of the `Scheduler`:
+- `admit` returns an item exactly when there's room and work, and no more than `depth` are ever in
+  flight. No waiting client has an earlier virtual start than its ticket, or the same one and an
+  older next item.
 - Submitting puts an item at the back of its client's queue, and an admitted item comes from the
   front. Nothing else changes a queue.
-- Admission adds an item's estimate to its client's recorded use, and completion replaces that with
-  the ticks consumed, for each resource. Nothing else changes the use that's reported.
 - A charge is the largest weighted demand, and a correction never leaves an item cheaper than what
   it consumed. The reported bottleneck is a resource with the largest weighted use.
 - A client that had nothing waiting resumes no earlier than the virtual time, which never goes back,
   and no refund takes its clock back before that point.
+- The virtual time moves only to an admitted item's virtual start or, when all work is done, to the
+  latest clock that a client had with nothing in flight. Then nobody is in debt. A client is never
+  charged from later than its own clock or the virtual time.
 - A call that's refused because its time went backward changes nothing.
 - `admit` and `complete` never allocate.
 
-## What's only tested
-- That the heap admits the waiting item with the earliest virtual start, whenever there's room, and
-  the waiting times in a report. tests/model.tests compares every step with a plain version.
-- That shares come out fair over a run, and that idling or wrong estimates can't shut another client
-  out (tests/fairness.tests).
-- The pipeline and the replay, including that recorded use equals consumed ticks over a whole run.
+For any run of calls in which tickets go back to their own scheduler, in any order (proved.stet):
+- A client's items are admitted in the order of their submission, and none is lost or repeated.
+- Whenever it has nothing in flight, its recorded use of each resource is the ticks that it
+  consumed. Its report's counts, total wait and longest wait are those of its items.
+- If it never overestimates an item's cost, its clock moves only by what its own items cost, or up
+  to the virtual time when it resumes. The virtual time never passes it while it waits.
+- Once the virtual time has reached a waiting client's clock, no other client gets more than 3 ×
+  `depth` items admitted ahead of it, whatever that one estimates. This stops at items that consume
+  no ticks at all, and starts afresh if a correction moves the waiting client's own clock on.
 
-Overflow and indexes are checked at run time. An id or a ticket from another scheduler is a caller's
+For the `Pipeline`:
+- Items go through the three resources in turn, in the order of admission, and `start` gives a free
+  resource an item whenever one is ready for it.
+- Over any run, whenever a client has nothing in flight, its recorded use is the ticks that `finish`
+  was given for its items.
+
+The proofs are about calls that return, and were made with numbers and ids as the items.
+
+## What's only tested
+- That shares come out fair over a run, that a client in debt gets its turn again, and all that's
+  under Wrong estimates (tests/fairness.tests).
+- That valid calls don't panic. tests/model.tests also compares every step with a plain version.
+- That a weight is rounded by less than two parts in a million, and which resource wins a tie for
+  the bottleneck.
+- The replay.
+
+## What's checked at run time
+Overflow and indexes are checked, and panic. An id or a ticket from another scheduler is a caller's
 mistake, which may panic or charge the wrong client.
