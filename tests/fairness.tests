@@ -123,6 +123,29 @@ test "being idle with an item in flight earns nothing when that item is refunded
   expect longest_gap(server.run(100), busy) == 1
 }
 
+// Ann's first item consumes one tick, and she's then idle while six of Bo's are admitted. Returns
+// the ticks that she has had by the time that Bo has had 20,000.
+fn ticks_after_idling(first_estimate: Ticks) -> Int {
+  var server = Server(8), turns = 0
+  (ann, bo) = (server.scheduler.add_client(), server.scheduler.add_client())
+  server.submit(ann, 1, first_estimate, actual: 1)
+  server.submit(bo, 50, estimate: 1000, actual: 1000)
+  for _ in 0..7 {
+    server.flying.push_back(server.scheduler.admit(0) else panic("there's room"))
+  }
+
+  server.submit(ann, 9, estimate: 5000, actual: 5000)
+  while server.scheduler.report(bo).completed < 20 {
+    if server.run(1) == [ann] { turns += 1 }
+  }
+
+  1 + 5000 * (turns - 1)
+}
+
+test "an overestimate doesn't turn the time that a client was idle into credit" {
+  expect ticks_after_idling(each(1, 1000, 5000, 6000)) == 15_001
+}
+
 test "a slow item with an inflated start doesn't keep a newcomer waiting" {
   depth = each(2, 3, 8)
   var server = Server(depth)
