@@ -175,6 +175,46 @@ test "huge estimates that slowly fall can't shut out a newcomer, or take its sha
   expect served.count(client => client == newcomer) >= 500 - 2 * depth
 }
 
+type Flight { ends_at: Int, actual: Demand, ticket: Ticket }
+
+// Runs items side by side, each for the ticks that it consumes, so short ones overtake long ones.
+// It admits no more after `until`, and lets the rest complete.
+fn Server.run_side_by_side(edit self, until: Int) {
+  var flying = List<Flight>(), now = 0
+  while @flying.pop_front() is some((actual, ticket)) {
+    flying.push(Flight { ends_at: actual.disk, actual, ticket })
+  }
+
+  loop {
+    while now <= until and @scheduler.admit(now) is some((actual, ticket)) {
+      flying.push(Flight { ends_at: now + actual.disk, actual, ticket })
+    }
+
+    next = flying.find_min_by(flight => flight.ends_at) else return
+    Flight { ends_at, actual, ticket } = flying.remove(next)
+    now = ends_at
+    @scheduler.complete(ticket, actual)
+  }
+}
+
+// Each of Ann's huge estimates is less than the one before by what a long item consumes.
+test "long items that short ones overtake are paid for, whatever their estimates" {
+  depth = each(3, 4, 8)
+  var server = Server(depth)
+  (ann, bo) = (server.scheduler.add_client(), server.scheduler.add_client())
+  server.submit(ann, 1, estimate: 1 << 40, actual: 1)
+  for at in 0..500 {
+    server.submit(ann, 1, (1 << 40) - 10_000 * at, actual: if at == 0 { 5000 } else { 10_000 })
+    server.submit(ann, 2, estimate: 100, actual: 100)
+  }
+
+  while server.scheduler.admit(0) is some(admitted) { server.flying.push_back(admitted) }
+  server.submit(bo, 50_000, estimate: 100, actual: 100)
+  server.run_side_by_side(until: 500_000)
+  lead = server.scheduler.report(ann).used.disk - server.scheduler.report(bo).used.disk
+  expect lead <= 10_000 * depth
+}
+
 // Ann has a long queue, and gives these estimates in rotation. After `head_start` completions, Bo
 // joins. Bo estimates exactly, keeps `outstanding` items waiting or in flight, and submits the next
 // as soon as one completes. Every item consumes 100 ticks. Returns whether each completion was
