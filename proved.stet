@@ -27,6 +27,10 @@ pub type Run {
   fair_clock: VirtualTime = 0,
   has_overestimated: Bool = false,
 
+  // Each time that it resumed or had an item admitted, and where each ticket's item is among those.
+  charges: List<Charge> = [],
+  places: List<Size> = [],
+
   // A rival's clock, and how often the watched client has since been admitted at or before it.
   mark: VirtualTime = 0,
   passes: Passes = Passes {},
@@ -69,6 +73,13 @@ pub type Run {
   }
   claim @has_overestimated or leaves_room(@scheduler.account(@watched), @tickets, @watched)
 
+  // Whatever it estimates, a refund never pays for idle time or for another item: its clock is past
+  // each point that it was brought up to, by at least the cost of all that it has had since.
+  claim every at, charge in @charges {
+    @scheduler.account(@watched).start >= charge.from + @charges[at..].sum(later => later.cost)
+  }
+  claim @places.size == @tickets.size
+
   // Whatever it estimates, it gets at most three depths of items in ahead of a rival, provided that
   // each of them consumes something.
   claim @passes.had_free_item or @passes.early + @passes.late <= 3 * @scheduler.depth
@@ -82,6 +93,7 @@ pub type Run {
       and 0 <= ticket.horizon <= @scheduler.clocks().horizon
   }
 
+data Charge { from: VirtualTime = 0, cost: VirtualTime = 0 }
 data Submission { item: Int, at: Time }
 data Admission { item: Int, at: Time, waited: Time }
 
@@ -109,7 +121,11 @@ pub fn Run.set_mark(edit self, mark: VirtualTime) {
 pub fn Run.submit(edit self, id: ClientId, item: Int, estimate: Demand, now: Time) {
   @scheduler.submit(id, item, estimate, now)
   if id != @watched { return }
-  if @submitted.size == @admitted.size { @fair_clock = max(@fair_clock, @scheduler.virtual_time) }
+  if @submitted.size == @admitted.size {
+    @fair_clock = max(@fair_clock, @scheduler.virtual_time)
+    @charges.push(Charge { from: @scheduler.virtual_time })
+  }
+
   @submitted.push(Submission { item, at: now })
 }
 
@@ -124,9 +140,11 @@ pub fn Run.admit(edit self, now: Time) {
   }
 
   (item, ticket) = @scheduler.admit(now) else return
+  @places.push(@charges.size)
   if ticket.client == @watched {
     @admitted.push(Admission { item, at: now, waited: ticket.waited })
     @fair_clock += @prices.charge(ticket.estimate)
+    @charges.push(Charge { from: ticket.horizon, cost: @prices.charge(ticket.estimate) })
     if ticket.virtual_start <= @mark {
       if ticket.horizon < @mark { @passes.early += 1 } else { @passes.late += 1 }
     }
@@ -148,11 +166,18 @@ pub fn Run.admit(edit self, now: Time) {
 // Completes any one of the items in flight.
 pub fn Run.complete(edit self, at: Size, actual: Demand) {
   ticket = @tickets.remove(at)
+  place = @places.remove(at)
   if ticket.client == @watched {
     @consumed.push(actual)
     correction = @prices.charge(actual) - @prices.charge(ticket.estimate)
     @fair_clock += correction
-    if correction < 0 { @has_overestimated = true }
+    if correction < 0 {
+      @has_overestimated = true
+      @charges[place].cost = @prices.charge(actual)
+    } else if correction > 0 {
+      @charges.push(Charge { cost: correction })
+    }
+
     if actual == Demand {} { @passes.had_free_item = true }
   }
 
