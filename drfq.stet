@@ -5,7 +5,8 @@
 
 pub module
 
-import ./core/account { Account, is_adjusted }
+import ./core/account { Account }
+import ./core/clock { Charge }
 import ./core/lineup { Entry, Lineup }
 import ./core/resources
 
@@ -44,8 +45,9 @@ pub unique type Ticket {
   pub readonly virtual_start: VirtualTime,
   pub readonly waited: Time,
 
-  // The scheduler's horizon when the item was admitted.
+  // The scheduler's horizon when the item was admitted, and which of its client's charges it is.
   internal readonly horizon: VirtualTime,
+  internal readonly charge: Size,
 }
 
 pub data Report {
@@ -107,14 +109,13 @@ pub type Scheduler<T: Owned> {
   claim @in_flight <= @depth
   // Nobody is charged from a point that the virtual time hasn't reached.
   claim 0 <= @horizon <= @virtual_time and @round_start <= @virtual_time
-  claim every client in @clients { client.account.woke_at <= @virtual_time }
   // Once all work is done, nobody is in debt.
   claim every client in @clients {
-    client.in_flight > 0 or client.account.start <= max(@virtual_time, @latest_finish)
+    client.in_flight > 0 or client.account.clock.start <= max(@virtual_time, @latest_finish)
   }
   claim if @in_flight == 0 and @waiting == 0 {
     @latest_finish <= @virtual_time
-      and every client in @clients { client.account.start <= @virtual_time }
+      and every client in @clients { client.account.clock.start <= @virtual_time }
   }
   claim @admitted_in_round <= @depth
   claim every pub method { @depth == old @depth }
@@ -149,7 +150,7 @@ pub fn Scheduler.new(depth: Depth) -> Scheduler<T> {
 
 pub fn Scheduler.add_client(edit self, weights: Weights = Weights {}) -> ClientId {
   claim result.index == old @clients.size and @clients.size == old @clients.size + 1
-  claim @account(result) == Account(weights) and @queue(result).size == 0
+  claim identical(@account(result), Account(weights)) and @queue(result).size == 0
   claim @tally(result) == Tally { total_wait: 0, longest_wait: 0, in_flight: 0, completed: 0 }
   claim @keeps_others(old self, result) and @clocks() == (old self).clocks()
   claim @time == old @time
@@ -177,20 +178,23 @@ pub fn Scheduler.submit(edit self, id: ClientId, take item: T, estimate: Demand,
   }
 
   // A client that had nothing waiting starts no earlier than the present, however long it was away.
+  spec before = (old self).account(id).clock
   claim if succeeds and (old self).queue(id).size == 0 {
-    @account(id).woke_at == @virtual_time
-      and @account(id).start == max((old self).account(id).start, @virtual_time)
-      and @account(id).keeps_floor((old self).account(id))
+    @account(id).clock.start == max(before.start, @virtual_time)
+      and @account(id).clock.charges == before.charges + [Charge { from: @virtual_time }]
   } else {
-    @account(id) == (old self).account(id)
+    @account(id).clock.start == before.start and @account(id).clock.charges == before.charges
   }
 
   @advance_clock(now)
   edit client = @clients[id.index]
+
+  // Room is made now so that `admit` needn't allocate.
+  client.account.make_room(min(client.in_flight + client.queue.size + 1, @depth))
   number = @next_number
   if client.queue.is_empty() {
     client.account.wake(@virtual_time)
-    @lineup.insert(Entry { start: client.account.start, number, client: id.index })
+    @lineup.insert(Entry { start: client.account.clock.start, number, client: id.index })
   }
 
   client.queue.push_back(Waiting { item, estimate, number, submitted_at: now })
@@ -220,10 +224,11 @@ pub fn Scheduler.admit(edit self, now: Time) -> (T, Ticket)? fails ClockWentBack
   // No client that's waiting has an earlier virtual start, or the same one and an older item.
   claim if succeeds and result is some((_, ticket)) {
     number = (old self).queue(ticket.client)[0].number
-    ticket.virtual_start == (old self).account(ticket.client).start
+    ticket.virtual_start == (old self).account(ticket.client).clock.start
       and every rival in old @clients {
         rival.queue.size == 0
-          or (ticket.virtual_start, number) <= (rival.account.start, rival.queue.items()[0].number)
+          or (ticket.virtual_start, number)
+            <= (rival.account.clock.start, rival.queue.items()[0].number)
       }
   }
 
@@ -231,16 +236,11 @@ pub fn Scheduler.admit(edit self, now: Time) -> (T, Ticket)? fails ClockWentBack
   claim if succeeds and result is some((item, ticket)) {
     id = ticket.client
     oldest = (old self).queue(id)[0]
-    before = (old self).account(id)
     identical(item, oldest.item)
       and identical(@queue(id), (old self).queue(id)[1..])
       and ticket.estimate == oldest.estimate
       and ticket.waited == now - oldest.submitted_at
-      and is_adjusted(before.used, @account(id).used, ticket.estimate, Demand {})
-      and @account(id).start == max(before.start, @horizon) + before.prices.charge(ticket.estimate)
-      and @account(id).woke_at == before.woke_at
-      and @account(id).prices == before.prices
-      and @account(id).keeps_floor(before)
+      and @account(id).is_charged((old self).account(id), ticket.charge, ticket.estimate, @horizon)
       and @virtual_time == max(old @virtual_time, ticket.virtual_start)
       and @keeps_others(old self, id)
   }
@@ -280,13 +280,13 @@ pub fn Scheduler.admit(edit self, now: Time) -> (T, Ticket)? fails ClockWentBack
   edit client = @clients[first.client]
   Waiting { item, estimate, submitted_at, .. } =
     client.queue.pop_front() else panic("an entry has an item")
-  client.account.charge(estimate, @horizon)
+  charge = client.account.charge(estimate, @horizon)
   client.in_flight += 1
   waited = now - submitted_at
   client.total_wait += waited
   client.longest_wait = max(client.longest_wait, waited)
   if client.queue.first() is some(next) {
-    @lineup.replace_first(Entry { ..first, start: client.account.start, number: next.number })
+    @lineup.replace_first(Entry { ..first, start: client.account.clock.start, number: next.number })
   } else {
     @lineup.remove_first()
   }
@@ -295,7 +295,10 @@ pub fn Scheduler.admit(edit self, now: Time) -> (T, Ticket)? fails ClockWentBack
   @waiting -= 1
   @in_flight += 1
   id = ClientId { index: first.client }
-  (item, Ticket { client: id, estimate, virtual_start: first.start, waited, horizon: @horizon })
+  (
+    item,
+    Ticket { client: id, estimate, virtual_start: first.start, waited, horizon: @horizon, charge },
+  )
 }
 
 // Corrects an item's estimate to the ticks that it consumed. Items may complete in any order.
@@ -306,18 +309,11 @@ pub fn Scheduler.complete(edit self, take ticket: Ticket, actual: Demand) {
 
   spec id = (old ticket).client
   spec estimate = (old ticket).estimate
-  spec before = (old self).account(id)
   spec tally = (old self).tally(id)
 
   claim never allocates
-  claim is_adjusted(before.used, @account(id).used, actual, estimate)
-  claim @account(id).start == max(
-    before.start - before.prices.charge(estimate) + before.prices.charge(actual),
-    max(before.woke_at, @account(id).floor),
-  )
-  claim @account(id).woke_at == before.woke_at and @account(id).prices == before.prices
+  claim @account(id).is_corrected((old self).account(id), (old ticket).charge, estimate, actual)
   claim identical(@queue(id), (old self).queue(id)) and @keeps_others(old self, id)
-  claim @account(id).raises_floor(before, (old ticket).horizon, before.prices.charge(actual))
   claim @horizon == max(old @horizon, (old ticket).virtual_start)
   claim @round_start == old @round_start and @admitted_in_round == old @admitted_in_round
 
@@ -325,7 +321,7 @@ pub fn Scheduler.complete(edit self, take ticket: Ticket, actual: Demand) {
   // had with no estimate in it.
   claim @latest_finish
     == if @tally(id).in_flight == 0 {
-      max(old @latest_finish, @account(id).start)
+      max(old @latest_finish, @account(id).clock.start)
     } else {
       old @latest_finish
     }
@@ -342,11 +338,11 @@ pub fn Scheduler.complete(edit self, take ticket: Ticket, actual: Demand) {
     == Tally { ..tally, in_flight: tally.in_flight - 1, completed: tally.completed + 1 }
 
   edit client = @clients[ticket.client.index]
-  estimated_start = client.account.start
-  client.account.correct(ticket.estimate, actual, ticket.horizon)
+  estimated_start = client.account.clock.start
+  client.account.correct(ticket.charge, ticket.estimate, actual)
   client.in_flight -= 1
   client.completed += 1
-  start = client.account.start
+  start = client.account.clock.start
   if start != estimated_start and not client.queue.is_empty() {
     @lineup.move(ticket.client.index, start)
   }
@@ -437,5 +433,5 @@ spec fn Scheduler.keeps_others(self, before: Scheduler<T>, id: ClientId) -> Bool
 
 spec fn entry_for<T: Owned>(client: Client<T>, index: Size) -> Entry? {
   oldest = try client.queue.items().first()
-  Entry { start: client.account.start, number: oldest.number, client: index }
+  Entry { start: client.account.clock.start, number: oldest.number, client: index }
 }

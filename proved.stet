@@ -5,6 +5,7 @@
 // start and after each call, so they hold after any calls in any order.
 part proofs/run
 
+import ./core/clock { Charge }
 import ./core/resources { Prices }
 import ./drfq {
   ClientId, Demand, Depth, Resource, Scheduler, Ticket, Time, Ticks, VirtualTime, Weights,
@@ -27,9 +28,8 @@ pub type Run {
   fair_clock: VirtualTime = 0,
   has_overestimated: Bool = false,
 
-  // Each time that it resumed or had an item admitted, and where each ticket's item is among those.
+  // Each time that it resumed or had an item admitted, or turned out to have underestimated one.
   charges: List<Charge> = [],
-  places: List<Size> = [],
 
   // A rival's clock, and how often the watched client has since been admitted at or before it.
   mark: VirtualTime = 0,
@@ -68,23 +68,29 @@ pub type Run {
   // and the virtual time never passes it while it waits.
   claim @scheduler.account(@watched).prices == @prices
   claim if not @has_overestimated {
-    @scheduler.account(@watched).start == @fair_clock
+    @scheduler.account(@watched).clock.start == @fair_clock
       and (@scheduler.queue(@watched).size == 0 or @scheduler.virtual_time <= @fair_clock)
   }
-  claim @has_overestimated or leaves_room(@scheduler.account(@watched), @tickets, @watched)
 
   // Whatever it estimates, a refund never pays for idle time or for another item: its clock is past
   // each point that it was brought up to, by at least the cost of all that it has had since.
   claim every at, charge in @charges {
-    @scheduler.account(@watched).start >= charge.from + @charges[at..].sum(later => later.cost)
+    @scheduler.account(@watched).clock.start
+      >= charge.from + @charges[at..].sum(later => later.cost)
   }
-  claim @places.size == @tickets.size
+  claim @scheduler.account(@watched).clock.charges == @charges
 
   // Whatever it estimates, it gets at most three depths of items in ahead of a rival, provided that
   // each of them consumes something.
   claim @passes.had_free_item or @passes.early + @passes.late <= 3 * @scheduler.depth
   claim @mark <= @scheduler.virtual_time and horizon_gains(@scheduler, @mark, @passes.early)
-  claim @passes.had_free_item or floor_gains(@scheduler, @tickets, @watched, @mark, @passes.late)
+  claim @passes.had_free_item
+    or @passes.late
+      <= if has_paid_past(@charges, @mark) {
+        @scheduler.depth
+      } else {
+        @tickets.count(ticket => ticket.client == @watched and ticket.horizon >= @mark)
+      }
 
   // A ticket always meets the requirements of `complete`.
   claim every ticket in @tickets {
@@ -93,7 +99,6 @@ pub type Run {
       and 0 <= ticket.horizon <= @scheduler.clocks().horizon
   }
 
-data Charge { from: VirtualTime = 0, cost: VirtualTime = 0 }
 data Submission { item: Int, at: Time }
 data Admission { item: Int, at: Time, waited: Time }
 
@@ -133,31 +138,27 @@ pub fn Run.admit(edit self, now: Time) {
   // No admission ahead of a rival who's waiting at the mark goes uncounted.
   claim every rival: ClientId {
     before = old @scheduler
-    if before.has(rival) and before.queue(rival).size > 0 and before.account(rival).start <= @mark {
+    if before.has(rival)
+        and before.queue(rival).size > 0
+        and before.account(rival).clock.start <= @mark {
       @passes.early + @passes.late - old (@passes.early + @passes.late)
         == @admitted.size - old @admitted.size
     }
   }
 
   (item, ticket) = @scheduler.admit(now) else return
-  @places.push(@charges.size)
   if ticket.client == @watched {
     @admitted.push(Admission { item, at: now, waited: ticket.waited })
     @fair_clock += @prices.charge(ticket.estimate)
-    @charges.push(Charge { from: ticket.horizon, cost: @prices.charge(ticket.estimate) })
+    @charges.push(Charge {
+      from: ticket.horizon,
+      cost: @prices.charge(ticket.estimate),
+      is_estimate: true,
+    })
+
     if ticket.virtual_start <= @mark {
       if ticket.horizon < @mark { @passes.early += 1 } else { @passes.late += 1 }
     }
-  }
-
-  proof if not @has_overestimated {
-    admission_leaves_room(
-      (old @scheduler).account(@watched),
-      @scheduler.account(@watched),
-      @tickets,
-      @watched,
-      ticket,
-    )
   }
 
   @tickets.push(ticket)
@@ -166,14 +167,14 @@ pub fn Run.admit(edit self, now: Time) {
 // Completes any one of the items in flight.
 pub fn Run.complete(edit self, at: Size, actual: Demand) {
   ticket = @tickets.remove(at)
-  place = @places.remove(at)
   if ticket.client == @watched {
     @consumed.push(actual)
     correction = @prices.charge(actual) - @prices.charge(ticket.estimate)
     @fair_clock += correction
+    @charges[ticket.charge].is_estimate = false
     if correction < 0 {
       @has_overestimated = true
-      @charges[place].cost = @prices.charge(actual)
+      @charges[ticket.charge].cost = @prices.charge(actual)
     } else if correction > 0 {
       @charges.push(Charge { cost: correction })
     }
@@ -182,16 +183,6 @@ pub fn Run.complete(edit self, at: Size, actual: Demand) {
   }
 
   @scheduler.complete(ticket, actual)
-  proof if not @has_overestimated {
-    completion_leaves_room(
-      (old @scheduler).account(@watched),
-      @scheduler.account(@watched),
-      old @tickets,
-      @watched,
-      at,
-      @prices.charge(actual),
-    )
-  }
 }
 
 // This is the spec's rule, in terms of what a caller reads.

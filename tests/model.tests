@@ -12,11 +12,24 @@ data Item {
   submitted_at: Int,
   status: Status = :waiting,
   start: i128 = 0,
-  horizon: i128 = 0,
+  // Its position in its client's charges.
+  charge: Size = 0,
   waited: Int = 0,
 }
 
-data PlainClient { weights: Weights, finish: i128 = 0, woke_at: i128 = 0, floor_base: i128 = 0 }
+data Charge { from: i128 = 0, cost: i128 = 0 }
+data PlainClient { weights: Weights, charges: List<Charge> = [] }
+
+// The latest that any charge's starting point comes to, with its cost and all the later ones.
+fn PlainClient.finish(self) -> i128 {
+  var finish: i128 = 0, since: i128 = 0
+  for charge in reverse @charges {
+    since += charge.cost
+    finish = max(finish, charge.from + since)
+  }
+
+  finish
+}
 
 type Plain {
   depth: Int,
@@ -45,8 +58,7 @@ fn Plain.virtual_time(self) -> i128 { max(@drained_at, largest(@items.map(item =
 
 fn Plain.submit(edit self, client: Size, estimate: Demand, now: Int) {
   if not @items.any(item => item.client == client and item.status == :waiting) {
-    @clients[client].woke_at = @virtual_time()
-    @clients[client].finish = max(@clients[client].finish, @virtual_time())
+    @clients[client].charges.push(Charge { from: @virtual_time() })
   }
 
   @items.push(Item { client, demand: estimate, submitted_at: now })
@@ -57,7 +69,7 @@ fn Plain.admit(edit self, now: Int) -> Int? {
   if @count(:in_flight) == @depth { return none }
   var candidates = List<(i128, Int)>()
   for at, item in @items {
-    if item.status == :waiting { candidates.push((@clients[item.client].finish, at)) }
+    if item.status == :waiting { candidates.push((@clients[item.client].finish(), at)) }
   }
 
   (start, chosen) = try candidates.min()
@@ -67,40 +79,36 @@ fn Plain.admit(edit self, now: Int) -> Int? {
   @history.push(@virtual_time())
   item = @items[chosen]
   edit client = @clients[item.client]
-  client.finish = max(start, horizon) + largest(weighted(client.weights, item.demand))
+  client.charges.push(Charge {
+    from: horizon,
+    cost: largest(weighted(client.weights, item.demand)),
+  })
+
   @items[chosen] = Item {
     ..item,
     status: :in_flight,
     start,
-    horizon,
+    charge: client.charges.size - 1,
     waited: now - item.submitted_at,
   }
 
   chosen
 }
 
-fn Plain.floor(self, client: Size) -> i128 {
-  PlainClient { weights, floor_base, .. } = @clients[client]
-  var floor = floor_base
-  for item in @items {
-    if item.client == client and item.status == :completed and item.horizon >= floor_base {
-      floor += largest(weighted(weights, item.demand))
-    }
-  }
-
-  floor
-}
-
 fn Plain.complete(edit self, at: Int, actual: Demand) {
   item = @items[at]
-  if item.horizon > @floor(item.client) { @clients[item.client].floor_base = item.horizon }
   @items[at] = Item { ..item, demand: actual, status: :completed }
-  floor = @floor(item.client)
   edit client = @clients[item.client]
-  client.finish -= largest(weighted(client.weights, item.demand))
-  client.finish += largest(weighted(client.weights, actual))
-  client.finish = largest([client.finish, client.woke_at, floor])
-  if @count(:completed) == @items.size { @drained_at = largest(@clients.map(each => each.finish)) }
+  excess = largest(weighted(client.weights, actual)) - client.charges[item.charge].cost
+  if excess > 0 {
+    client.charges.push(Charge { cost: excess })
+  } else {
+    client.charges[item.charge].cost += excess
+  }
+
+  if @count(:completed) == @items.size {
+    @drained_at = largest(@clients.map(each => each.finish()))
+  }
 }
 
 fn Plain.report(self, client: Size) -> Report {
