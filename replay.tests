@@ -86,3 +86,10 @@ test "a client's weight counts only on the resource that it's for" {
   expected = if demand.of(resource) > 0 { [40, 20] } else { [30, 30] }
   expect reports.map(report => report.completed) == expected
 }
+
+// This would run out of time if each correction went through all the items in flight.
+test "a slow disk can have any number of overestimated items queued for it" {
+  job = Job { client: 0, estimate: Demand { disk: 20 }, actual: Demand { processor: 1, disk: 10 } }
+  outcome = run([Weights {}], List.filled(200_000, job), depth: 200_000)
+  expect outcome.completed_at[199_999] == 2_000_001
+}

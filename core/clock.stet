@@ -15,7 +15,7 @@ pub data Charge { from: Cost = 0, cost: Cost = 0, is_estimate: Bool = false }
 data Span { cost: VirtualTime = 0, finish: VirtualTime = 0 }
 
 // A charge that's still an estimate. Its span also covers the settled ones just before it.
-data Pending { number: Size = 0, estimate: Cost = 0, span: Span = Span {} }
+data Pending { number: Size = 0, estimate: Cost = 0, span: Span = Span {}, onward: Span = Span {} }
 
 pub type VirtualClock {
   // The virtual start of the client's next item.
@@ -28,6 +28,12 @@ pub type VirtualClock {
   // Oldest first, and then the settled charges that came after them all.
   pending: Ring<Pending> = Ring(),
   tail: Span = Span {},
+
+  // Each of the first `summed` pending charges has an `onward`, which covers its own span and those
+  // of the later ones among them. `unsummed` covers all that follows. So settling the oldest
+  // doesn't have to go through the rest, however many are in flight.
+  summed: Size = 0,
+  unsummed: Span = Span {},
 }
   claim @start == reading(@charges)
 
@@ -49,7 +55,9 @@ pub fn VirtualClock.charge(edit self, from: Cost, cost: Cost) {
   claim @charges == old @charges + [Charge { from, cost }]
   claim @start == max(old @start, from) + cost
 
-  @tail = @tail.then(Span { cost, finish: from + cost })
+  span = Span { cost, finish: from + cost }
+  @tail = @tail.then(span)
+  @unsummed = @unsummed.then(span)
   @start = max(@start, from) + cost
   @charges = proof_only(@charges + [Charge { from, cost }])
   @next_number += 1
@@ -62,9 +70,10 @@ pub fn VirtualClock.charge_estimate(edit self, from: Cost, estimate: Cost) -> Si
   claim @start == max(old @start, from) + estimate
 
   number = @next_number
-  span = @tail.then(Span { cost: estimate, finish: from + estimate })
-  @pending.push(Pending { number, estimate, span })
+  span = Span { cost: estimate, finish: from + estimate }
+  @pending.push(Pending { number, estimate, span: @tail.then(span) })
   @tail = Span {}
+  @unsummed = @unsummed.then(span)
   @start = max(@start, from) + estimate
   @charges = proof_only(@charges + [Charge { from, cost: estimate, is_estimate: true }])
   @next_number += 1
@@ -88,9 +97,24 @@ pub fn VirtualClock.settle(edit self, number: Size, estimate: Cost, cost: Cost) 
     @tail = span.then(@tail)
   }
 
-  var total = @tail
-  for earlier in reverse 0..@pending.count { total = @pending.get(earlier).span.then(total) }
-  @start = total.finish
+  // Only the sums that begin at or before it have changed, unless it reached beyond them.
+  var stale = at + 1
+  if stale < @summed {
+    @summed -= 1
+  } else {
+    @summed = @pending.count
+    @unsummed = @tail
+    stale = @summed
+  }
+
+  var onward = if stale < @summed { @pending.get(stale).onward } else { Span {} }
+  for earlier in reverse 0..stale {
+    entry = @pending.get(earlier)
+    onward = entry.span.then(onward)
+    @pending.set(earlier, Pending { ..entry, onward })
+  }
+
+  @start = onward.then(@unsummed).finish
   @charges = proof_only(
     @charges.with_item_at(number, Charge { from: @charges[number].from, cost: min(estimate, cost) })
   )

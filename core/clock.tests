@@ -1,0 +1,40 @@
+// A step that settles picks one of the pending charges, and the oldest if it has no pick.
+type Step = charge(u16, u8) | estimate(u16, u8) | settle(u8?, u8)
+
+fn replayed(charges: [Charge]) -> i128 {
+  var clock: i128 = 0
+  for charge in charges { clock = max(clock, charge.from) + charge.cost }
+  clock
+}
+
+test "a clock reads what it would if its refunded estimates had been right" (
+  estimates: List<(u8, u8)>,
+  steps: List<Step>,
+) {
+  var clock = VirtualClock(), charges = List<Charge>(), pending = List<Size>()
+  for step in estimates.map(((from, cost)) => Step.estimate(from, cost)) + steps {
+    match step {
+      :charge(from, cost) => {
+        clock.charge(from, cost)
+        charges.push(Charge { from, cost })
+      }
+      :estimate(from, cost) => {
+        clock.make_room(pending.size + 1)
+        pending.push(clock.charge_estimate(from, cost))
+        charges.push(Charge { from, cost })
+      }
+      :settle(pick, cost) => if not pending.is_empty() {
+        number = pending.remove((pick else 0) % pending.size)
+        estimate = charges[number].cost
+        clock.settle(number, estimate, cost)
+        if cost > estimate {
+          charges.push(Charge { cost: cost - estimate })
+        } else {
+          charges[number].cost = cost
+        }
+      }
+    }
+
+    expect clock.start == replayed(charges)
+  }
+}
