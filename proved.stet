@@ -5,7 +5,7 @@
 // start and after each call, so they hold after any calls in any order.
 part proofs/run
 
-import ./core/clock { Charge }
+import ./core/clock { Charge, reading, reading_has_every_cost }
 import ./core/resources { Prices }
 import ./drfq {
   ClientId, Demand, Depth, Resource, Scheduler, Ticket, Time, Ticks, VirtualTime, Weights,
@@ -79,6 +79,10 @@ pub type Run {
       >= charge.from + @charges[at..].sum(later => later.cost)
   }
   claim @scheduler.account(@watched).clock.charges == @charges
+  claim every ticket in @tickets {
+    ticket.client != @watched
+      or (@charges.get(ticket.charge) is some(charge) and charge.from == ticket.horizon)
+  }
 
   // Whatever it estimates, it gets at most three depths of items in ahead of a rival, provided that
   // each of them consumes something.
@@ -146,6 +150,7 @@ pub fn Run.admit(edit self, now: Time) {
     }
   }
 
+  proof paying_passes_the_mark(@charges, @mark)
   (item, ticket) = @scheduler.admit(now) else return
   if ticket.client == @watched {
     @admitted.push(Admission { item, at: now, waited: ticket.waited })
@@ -183,6 +188,7 @@ pub fn Run.complete(edit self, at: Size, actual: Demand) {
   }
 
   @scheduler.complete(ticket, actual)
+  proof reading_has_every_cost(@charges)
 }
 
 // This is the spec's rule, in terms of what a caller reads.

@@ -4,6 +4,8 @@
 // refund, the clock reads what it would have if that charge had been right all along. Subtracting
 // the refund would be simpler, but the estimate may have hidden that the client was idle or behind,
 // and the refund would then pay for its later items.
+part proofs/clock
+
 import ./resources { VirtualTime }
 import ./ring { Ring }
 
@@ -35,7 +37,11 @@ pub type VirtualClock {
   summed: Size = 0,
   unsummed: Span = Span {},
 }
-  claim @start == reading(@charges)
+  claim @start == reading(@charges) and @next_number == @charges.size
+  claim are_pending(@pending.items(), @charges)
+  claim @tail.covers(@charges, boundary(@pending.items(), @pending.count), @charges.size)
+  claim are_summed(@pending.items(), @charges, 0, @summed)
+  claim @unsummed.covers(@charges, boundary(@pending.items(), @summed), @charges.size)
 
 pub fn VirtualClock.new() -> VirtualClock {
   claim result.start == 0 and result.charges.size == 0
@@ -85,17 +91,39 @@ pub fn VirtualClock.settle(edit self, number: Size, estimate: Cost, cost: Cost) 
   claim is_settled(old @charges, @charges, number, estimate, cost)
   claim old @start - estimate + cost <= @start <= old @start + max(cost - estimate, 0)
 
-  at = @position_of(number, estimate)
-  refund = max(estimate - cost, 0)
-  estimated = @pending.get(at).span
-  span = Span { cost: estimated.cost - refund, finish: estimated.finish - refund }
+  @lower(@position_of(number, estimate), min(estimate, cost))
+  proof reading_after_refund(old @charges, number, min(estimate, cost))
+  if cost > estimate { @charge(0, cost - estimate) }
+}
+
+// Settles the pending charge at this position, for no more than its estimate.
+fn VirtualClock.lower(edit self, at: Size, cost: Cost) {
+  proved require at < @pending.count and cost <= @pending.items()[at].estimate
+  claim @charges == settled_at(old @charges, (old @pending).items()[at].number, cost)
+
+  Pending { number, estimate, span: estimated, .. } = @pending.get(at)
+  spec before = @pending.items()
+  @charges = proof_only(settled_at(@charges, number, cost))
+  proof spans_survive(old @charges, number, cost)
+  span = Span { cost: estimated.cost - estimate + cost, finish: estimated.finish - estimate + cost }
+  prove span.covers(@charges, boundary(before, at), number + 1)
   @pending.remove(at)
   if at < @pending.count {
     next = @pending.get(at)
+    proof spans_join(@charges, boundary(before, at), number + 1, next.number + 1)
     @pending.set(at, Pending { ..next, span: span.then(next.span) })
   } else {
+    proof spans_join(@charges, boundary(before, at), number + 1, @charges.size)
     @tail = span.then(@tail)
   }
+
+  prove every other in 0..=@pending.count {
+    boundary(@pending.items(), other)
+      == boundary(before, if other <= at { other } else { other + 1 })
+  }
+
+  prove are_pending(@pending.items(), @charges)
+  prove @tail.covers(@charges, boundary(@pending.items(), @pending.count), @charges.size)
 
   // Only the sums that begin at or before it have changed, unless it reached beyond them.
   var stale = at + 1
@@ -107,21 +135,54 @@ pub fn VirtualClock.settle(edit self, number: Size, estimate: Cost, cost: Cost) 
     stale = @summed
   }
 
-  var onward = if stale < @summed { @pending.get(stale).onward } else { Span {} }
-  for earlier in reverse 0..stale {
-    entry = @pending.get(earlier)
+  prove @unsummed.covers(@charges, boundary(@pending.items(), @summed), @charges.size)
+  onward = sum_onward(edit @pending, stale, @summed, @charges)
+  proof spans_join(@charges, 0, boundary(@pending.items(), @summed), @charges.size)
+  @start = onward.then(@unsummed).finish
+}
+
+// Works out the first `stale` of the `onward`s, and returns the span of all that are summed.
+fn sum_onward(
+  edit pending: Ring<Pending>,
+  stale: Size,
+  summed: Size,
+  charges: ProofOnly<List<Charge>>,
+) -> Span {
+  proved require are_pending(pending.items(), charges)
+    and are_summed(pending.items(), charges, stale, summed)
+  claim are_pending(pending.items(), charges) and are_summed(pending.items(), charges, 0, summed)
+  claim same_but_onward(pending.items(), (old pending).items())
+  claim result.covers(charges, 0, boundary(pending.items(), summed))
+
+  var onward = if stale < summed { pending.get(stale).onward } else { Span {} }
+  for at in reverse 0..stale {
+    invariant same_but_onward(pending.items(), (old pending).items())
+    invariant are_summed(pending.items(), charges, at, summed)
+    invariant onward.covers(
+      charges,
+      boundary(pending.items(), at),
+      boundary(pending.items(), summed),
+    )
+
+    entry = pending.get(at)
+    proof spans_join(
+      charges,
+      boundary(pending.items(), at),
+      entry.number + 1,
+      boundary(pending.items(), summed),
+    )
     onward = entry.span.then(onward)
-    @pending.set(earlier, Pending { ..entry, onward })
+    pending.set(at, Pending { ..entry, onward })
   }
 
-  @start = onward.then(@unsummed).finish
-  @charges = proof_only(
-    @charges.with_item_at(number, Charge { from: @charges[number].from, cost: min(estimate, cost) })
-  )
-  if cost > estimate { @charge(0, cost - estimate) }
+  onward
 }
 
 fn VirtualClock.position_of(self, number: Size, estimate: Cost) -> Size {
+  claim @pending.items().get(result) is some(found)
+    and found.number == number
+    and found.estimate == estimate
+
   for at in 0..@pending.count {
     if @pending.get(at).number == number and @pending.get(at).estimate == estimate { return at }
   }
@@ -135,6 +196,8 @@ fn Span.then(self, later: Span) -> Span {
 
 // What a clock reads after these charges.
 pub spec fn reading(charges: [Charge]) -> Int {
+  claim result >= total_cost(charges)
+
   last = charges.last() else return 0
   max(reading(charges[..charges.size - 1]), last.from) + last.cost
 }
@@ -150,8 +213,10 @@ pub spec fn is_settled(
     and before[number].is_estimate
     and before[number].cost == estimate
     and after
-      == before.with_item_at(number, Charge {
-        from: before[number].from,
-        cost: min(estimate, cost),
-      }) + if cost > estimate { [Charge { cost: cost - estimate }] } else { [] }
+      == settled_at(before, number, min(estimate, cost))
+        + if cost > estimate { [Charge { cost: cost - estimate }] } else { [] }
+}
+
+spec fn settled_at(charges: [Charge], number: Size, cost: Cost) -> [Charge] {
+  charges.with_item_at(number, Charge { from: charges[number].from, cost })
 }

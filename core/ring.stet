@@ -48,9 +48,19 @@ pub fn Ring.remove(edit self, at: Size) {
   require at < @count
   claim identical(@items(), (old self).items().without(at))
 
-  for earlier in reverse 0..at { @set(earlier + 1, @get(earlier)) }
+  spec before = @items()
+  for earlier in reverse 0..at {
+    invariant @count == before.size and every place, item in @items() {
+      identical(item, before[if earlier < place <= at { place - 1 } else { place }])
+    }
+
+    @set(earlier + 1, @get(earlier))
+  }
+
+  spec shifted = @items()
   @first = @slot_of(0) + 1
   @count -= 1
+  prove identical(@items(), shifted[1..])
 }
 
 fn Ring.slot_of(self, at: Size) -> Int {

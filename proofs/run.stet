@@ -23,3 +23,9 @@ spec fn has_paid_past(charges: [Charge], mark: Int) -> Bool {
     }
   }
 }
+
+proof fn paying_passes_the_mark(charges: [Charge], mark: Int) {
+  claim if has_paid_past(charges, mark) { reading(charges) > mark }
+
+  reading_has_every_cost(charges)
+}
