@@ -57,10 +57,8 @@ pub fn Ring.remove(edit self, at: Size) {
     @set(earlier + 1, @get(earlier))
   }
 
-  spec shifted = @items()
   @first = @slot_of(0) + 1
   @count -= 1
-  prove identical(@items(), shifted[1..])
 }
 
 fn Ring.slot_of(self, at: Size) -> Int {

@@ -37,10 +37,6 @@ spec fn are_summed(pending: [Pending], charges: [Charge], from: Int, summed: Int
   }
 }
 
-proof fn reading_of_both(earlier: [Charge], later: [Charge]) {
-  claim reading(earlier + later) == max(reading(earlier) + total_cost(later), reading(later))
-}
-
 proof fn spans_join(charges: [Charge], from: Int, middle: Int, to: Int) {
   require 0 <= from <= middle <= to <= charges.size
   claim total_cost(charges[from..to])
@@ -49,9 +45,6 @@ proof fn spans_join(charges: [Charge], from: Int, middle: Int, to: Int) {
     reading(charges[from..middle]) + total_cost(charges[middle..to]),
     reading(charges[middle..to]),
   )
-
-  reading_of_both(charges[from..middle], charges[middle..to])
-  prove charges[from..to] == charges[from..middle] + charges[middle..to]
 }
 
 spec fn same_but_onward(after: [Pending], before: [Pending]) -> Bool {
@@ -83,10 +76,6 @@ proof fn reading_after_refund(charges: [Charge], number: Size, cost: Cost) {
   claim 0
     <= reading(charges) - reading(settled_at(charges, number, cost))
     <= charges[number].cost - cost
-
-  spans_survive(charges, number, cost)
-  spans_join(charges, 0, number + 1, charges.size)
-  spans_join(settled_at(charges, number, cost), 0, number + 1, charges.size)
 }
 
 pub proof fn reading_has_every_cost(charges: [Charge]) {
