@@ -93,3 +93,11 @@ test "a slow disk can have any number of overestimated items queued for it" {
   outcome = run([Weights {}], List.filled(200_000, job), depth: 200_000)
   expect outcome.completed_at[199_999] == 2_000_001
 }
+
+// Ann's first job completes at 100, so she's in debt when the next is chosen.
+test "a job that needs no disk or graphics is corrected before the next is admitted" {
+  demand = Demand { processor: 100 }
+  guessed = Job { client: 0, estimate: Demand {}, actual: demand }
+  jobs = [guessed, guessed, exact(1, 0, demand)]
+  expect run([Weights {}, Weights {}], jobs, depth: each(1, 3)).completed_at == [100, 300, 200]
+}
