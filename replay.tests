@@ -1,4 +1,4 @@
-import ./drfq { Usage }
+import ./drfq { Scheduler, Ticket, Usage }
 
 fn exact(client: Size, arrives_at: Time, demand: Demand) -> Job {
   Job { client, arrives_at, estimate: demand, actual: demand }
@@ -100,4 +100,60 @@ test "a job that needs no disk or graphics is corrected before the next is admit
   guessed = Job { client: 0, estimate: Demand {}, actual: demand }
   jobs = [guessed, guessed, exact(1, 0, demand)]
   expect run([Weights {}, Weights {}], jobs, depth: each(1, 3)).completed_at == [100, 300, 200]
+}
+
+// A plain version, which works out when each job will complete as soon as it's admitted. At each
+// tick it completes all that's due, submits what arrives, and only then admits.
+fn plain_run(clients: [Weights], jobs: [Job], depth: Depth) -> Outcome {
+  var scheduler = Scheduler<Size>.new(depth), ids = List<ClientId>()
+  for weights in clients { ids.push(scheduler.add_client(weights)) }
+  var completed_at: List<Time?> = List.filled(jobs.size, none)
+  var flying = Deque<(Size, Int, Ticket)>(), free_at = [0, 0, 0], now = 0, has_submitted = false
+  while completed_at.any(time => time is none) {
+    if flying.first()?.1 == now and flying.pop_front() is some((at, _, ticket)) {
+      scheduler.complete(ticket, jobs[at].actual)
+      completed_at[at] = now
+    } else if not has_submitted {
+      for at, job in jobs {
+        if job.arrives_at == now { scheduler.submit(ids[job.client], at, job.estimate, now) }
+      }
+
+      has_submitted = true
+    } else if free_at[0] <= now and scheduler.admit(now) is some((at, ticket)) {
+      var time = now
+      for stage, resource in Resource.all {
+        time = max(time, free_at[stage]) + jobs[at].actual.of(resource)
+        free_at[stage] = time
+      }
+
+      flying.push_back((at, time, ticket))
+    } else {
+      now += 1
+      has_submitted = false
+    }
+  }
+
+  Outcome { reports: ids.map(id => scheduler.report(id)), completed_at }
+}
+
+// The numbers are small, so that events often coincide and many stages take no time.
+type Small = Int where 0 <= it <= 2
+
+fn demand_of(ticks: [Small; 3]) -> Demand {
+  Demand { processor: ticks[0], disk: ticks[1], graphics: ticks[2] }
+}
+
+test "it agrees with the plain version" (
+  drawn: List<(Small, u8, [Small; 3], [Small; 3])>,
+  extra_depth: Small,
+) {
+  jobs = drawn.map(((client, arrival, estimate, actual)) => Job {
+    client,
+    arrives_at: arrival % 8,
+    estimate: demand_of(estimate),
+    actual: demand_of(actual),
+  })
+
+  clients = [Weights {}, Weights {}, Weights.all(2)]
+  expect run(clients, jobs, 1 + extra_depth) == plain_run(clients, jobs, 1 + extra_depth)
 }
