@@ -80,14 +80,12 @@ fn Replay.next_event(self) -> i128? {
 // Completions and arrivals come first, so that an admission at the same time takes them into
 // account.
 fn Replay.step(edit self, now: Time) {
-  for at, resource in Resource.all {
-    if @running[at] is some(running) and running.ends_at == now {
-      @running[at] = none
-      ticks = @jobs[running.job].actual.of(resource)
-      if @pipeline.finish(resource, ticks) is some(completed) {
-        @completed_at[completed.item] = now
-      }
-    }
+  @finish_if_due(:processor, now)
+  for resource in [Resource.disk, Resource.graphics] {
+    @finish_if_due(resource, now)
+
+    // A job that needs no ticks here goes straight on, and may complete now too.
+    while @start(resource, now) { @finish_if_due(resource, now) }
   }
 
   while @to_arrive.last() is some(at) and @jobs[at].arrives_at == now {
@@ -95,9 +93,21 @@ fn Replay.step(edit self, now: Time) {
     _ = @to_arrive.pop()
   }
 
-  for at, resource in Resource.all {
-    if @pipeline.start(resource, now) is some(job) {
-      @running[at] = Running { job, ends_at: i128(now) + @jobs[job].actual.of(resource) }
-    }
+  _ = @start(:processor, now)
+}
+
+// Returns whether the resource began a job.
+fn Replay.start(edit self, resource: Resource, now: Time) -> Bool {
+  job = @pipeline.start(resource, now) else return false
+  @running[Int(resource)] = Running { job, ends_at: i128(now) + @jobs[job].actual.of(resource) }
+  true
+}
+
+fn Replay.finish_if_due(edit self, resource: Resource, now: Time) {
+  running = @running[Int(resource)] else return
+  if running.ends_at != now { return }
+  @running[Int(resource)] = none
+  if @pipeline.finish(resource, @jobs[running.job].actual.of(resource)) is some(completed) {
+    @completed_at[completed.item] = now
   }
 }
