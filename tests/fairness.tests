@@ -178,8 +178,9 @@ test "huge estimates that slowly fall can't shut out a newcomer, or take its sha
 type Flight { ends_at: Int, actual: Demand, ticket: Ticket }
 
 // Runs items side by side, each for the ticks that it consumes, so short ones overtake long ones.
-// It admits no more after `until`, and lets the rest complete.
-fn Server.run_side_by_side(edit self, until: Int) {
+// It admits no more after `until`, and lets the rest complete. The client `repeater` submits each
+// of its items again as it completes.
+fn Server.run_side_by_side(edit self, until: Int, repeater: ClientId? = none) {
   var flying = List<Flight>(), now = 0
   while @flying.pop_front() is some((actual, ticket)) {
     flying.push(Flight { ends_at: actual.disk, actual, ticket })
@@ -193,6 +194,10 @@ fn Server.run_side_by_side(edit self, until: Int) {
     next = flying.find_min_by(flight => flight.ends_at) else return
     Flight { ends_at, actual, ticket } = flying.remove(next)
     now = ends_at
+    if ticket.client == repeater {
+      @scheduler.submit(ticket.client, actual, ticket.estimate, now)
+    }
+
     @scheduler.complete(ticket, actual)
   }
 }
@@ -247,7 +252,7 @@ fn share_of_short_queue(estimates: [Ticks], outstanding: Size, depth: Int) -> In
   turns_of_short_queue(estimates, outstanding, depth, 3000).count(is_bos => is_bos)
 }
 
-// These record what a rival loses, which NOTES.md has as an open question.
+// These three record what a rival loses, which NOTES.md has as open questions.
 test "wrong estimates can take turns from a rival with fewer items outstanding than the depth" {
   expect share_of_short_queue([100], outstanding: 4, depth: 8) == 1500
   expect share_of_short_queue([1], outstanding: 4, depth: 8) == 1497
@@ -255,6 +260,26 @@ test "wrong estimates can take turns from a rival with fewer items outstanding t
 
   mixed: List<Ticks> = [1 << 56, 1000, 1 << 56, 200, 200, 200, 200, 0, 0, 50, 1, 0, 0, 0]
   expect share_of_short_queue(mixed, outstanding: 4, depth: 8) == 668
+}
+
+// Ann takes all eight places at once, so Bo gets 4 x 100 ticks for each 8 x 3,000 of hers.
+test "long items that are estimated at nothing can take nearly all of a short queue's share" {
+  (estimate, percent) = each((3000, 49), (0, 1))
+  var server = Server(8)
+  (ann, bo) = (server.scheduler.add_client(), server.scheduler.add_client())
+  server.submit(ann, 3000, estimate, actual: 3000)
+  server.submit(bo, 4, estimate: 100, actual: 100)
+  server.run_side_by_side(until: 1_000_000, repeater: bo)
+  (anns, bos) = (server.scheduler.report(ann).used.disk, server.scheduler.report(bo).used.disk)
+  expect 100 * bos / (anns + bos) == percent
+}
+
+test "items that consume nothing all go ahead of a client in debt" {
+  var server = Server(3)
+  (ann, bo) = (server.scheduler.add_client(), server.scheduler.add_client())
+  server.submit(bo, 2, estimate: 1, actual: 1)
+  server.submit(ann, 1000, estimate: 0, actual: 0)
+  expect longest_gap(server.run(1002), bo) == 1000
 }
 
 // A zero leaves Ann's clock where it was, so she can take every place before Bo's next item.
