@@ -49,13 +49,15 @@ resource, and the clocks hold 2^87 in all, which overestimates can use up too. C
 removed, and items can't be canceled.
 
 ## Wrong estimates
-These are results of tests, with two clients whose items all consume the same and complete in order.
+These are results of tests, with two clients. Unless it says otherwise, their items all consume the
+same and complete in order.
 - **To be sure of your share, keep at least `depth` items outstanding** (waiting or in flight).
   Another client's estimates then cost you no more than 2 × `depth` turns over a run.
-- **With fewer, another client's wrong estimates can take some of your share.** Whenever you have
+- **With fewer, another client's wrong estimates can take nearly all of your share.** Whenever you have
   nothing waiting you count as idle, and the turns that you miss aren't made up. At a depth of 8,
   four items outstanding get half of the turns against exact estimates, a third against estimates of
-  0, and 22% against a mix of huge ones and zeros.
+  0, and 22% against a mix of huge ones and zeros. If items run side by side, and the other's are 30
+  times as long as yours and estimated at 0, you get 1% of the ticks.
 - You aren't shut out, even with one item: fewer than 3 × `depth` others complete between two of
   yours.
 - If both queues are long, a steady estimate that's low, or up to twice too high, costs its own
@@ -67,7 +69,10 @@ bench/main.stet times an item's submission, admission and correction together, w
 
 | Busy clients | 8 | 100 | 10,000 | 1,000,000 |
 |-|-|-|-|-|
-| Time for an item | 100 ns | 120 ns | 300 ns | 1,000 ns |
+| Time for an item | 80 ns | 90 ns | 200 ns | 900 ns |
+
+That's for items that complete in order, as a `Pipeline`'s do at any depth. Completing one out of
+order also takes up to about 2 ns for each of its client's items in flight.
 
 ## What's proved
 For each call of the `Scheduler`:
@@ -76,10 +81,10 @@ For each call of the `Scheduler`:
   older next item.
 - Submitting puts an item at the back of its client's queue, and an admitted item comes from the
   front. Nothing else changes a queue.
-- A charge is the largest weighted demand, and a correction never leaves an item cheaper than what
-  it consumed. The reported bottleneck is a resource with the largest weighted use.
-- A client that had nothing waiting resumes no earlier than the virtual time, which never goes back,
-  and no refund takes its clock back before that point.
+- A charge is the largest weighted demand. A correction adds all of an underestimate, and refunds no
+  more than was overestimated.
+- The reported bottleneck is a resource with the largest weighted use, by the weights as rounded.
+- A client that had nothing waiting resumes no earlier than the virtual time, which never goes back.
 - The virtual time moves only to an admitted item's virtual start or, when all work is done, to the
   latest clock that a client had with nothing in flight. Then nobody is in debt. A client is never
   charged from later than its own clock or the virtual time.
@@ -90,11 +95,15 @@ For any run of calls in which tickets go back to their own scheduler, in any ord
 - A client's items are admitted in the order of their submission, and none is lost or repeated.
 - Whenever it has nothing in flight, its recorded use of each resource is the ticks that it
   consumed. Its report's counts, total wait and longest wait are those of its items.
+- A refund never pays for idle time or for another item. Whatever it estimates, its clock is past
+  each point at which it resumed, by at least the cost of all its items since. An item in flight
+  counts at its estimate.
 - If it never overestimates an item's cost, its clock moves only by what its own items cost, or up
   to the virtual time when it resumes. The virtual time never passes it while it waits.
 - Once the virtual time has reached a waiting client's clock, no other client gets more than 3 ×
-  `depth` items admitted ahead of it, whatever that one estimates. This stops at items that consume
-  no ticks at all, and starts afresh if a correction moves the waiting client's own clock on.
+  `depth` items admitted ahead of it, whatever that one estimates. This limits their number, and not
+  their length. It stops at items that consume no ticks at all, and starts afresh if a correction
+  moves the waiting client's own clock on.
 
 For the `Pipeline`:
 - Items go through the three resources in turn, in the order of admission, and `start` gives a free
@@ -110,7 +119,7 @@ The proofs are about calls that return, and were made with numbers and ids as th
 - That valid calls don't panic. tests/model.tests also compares every step with a plain version.
 - That a weight is rounded by less than two parts in a million, and which resource wins a tie for
   the bottleneck.
-- The replay.
+- The replay, which replay.tests compares with a plain version.
 
 ## What's checked at run time
 Overflow and indexes are checked, and panic. An id or a ticket from another scheduler is a caller's

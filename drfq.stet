@@ -45,9 +45,11 @@ pub unique type Ticket {
   pub readonly virtual_start: VirtualTime,
   pub readonly waited: Time,
 
-  // The scheduler's horizon when the item was admitted, and which of its client's charges it is.
-  internal readonly horizon: VirtualTime,
+  // Which of its client's charges it is.
   internal readonly charge: Size,
+
+  // The scheduler's horizon when the item was admitted, which proved.stet counts passes by.
+  internal readonly horizon: VirtualTime,
 }
 
 pub data Report {

@@ -78,6 +78,8 @@ pub type Run {
     @scheduler.account(@watched).clock.start
       >= charge.from + @charges[at..].sum(later => later.cost)
   }
+
+  // It's charged for those and nothing else, so it gets all of the refund that this leaves.
   claim @scheduler.account(@watched).clock.charges == @charges
   claim every ticket in @tickets {
     ticket.client != @watched

@@ -202,6 +202,7 @@ pub spec fn reading(charges: [Charge]) -> Int {
   max(reading(charges[..charges.size - 1]), last.from) + last.cost
 }
 
+// A refund lowers the charge where it stands, and an underestimate is added at the end.
 pub spec fn is_settled(
   before: [Charge],
   after: [Charge],

@@ -335,7 +335,7 @@ test "no run of estimates shuts out a rival, however few items it keeps outstand
   expect longest_gap(turns, true) < 3 * depth
 }
 
-// The test above found this one, before accounts had a floor.
+// The test above once found this one.
 test "a refund that pays for the next estimate doesn't prolong a rival's wait" {
   estimates: List<Ticks> = [1 << 56, 100, 1000, 1000, 200, 200, 100, 0, 0]
   expect longest_gap(turns_of_short_queue(estimates, 1, depth: 3, count: 400), true) < 9
