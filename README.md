@@ -53,11 +53,11 @@ These are results of tests, with two clients. Unless it says otherwise, their it
 same and complete in order.
 - **To be sure of your share, keep at least `depth` items outstanding** (waiting or in flight).
   Another client's estimates then cost you no more than 2 × `depth` turns over a run.
-- **With fewer, another client's wrong estimates can take nearly all of your share.** Whenever you have
-  nothing waiting you count as idle, and the turns that you miss aren't made up. At a depth of 8,
-  four items outstanding get half of the turns against exact estimates, a third against estimates of
-  0, and 22% against a mix of huge ones and zeros. If items run side by side, and the other's are 30
-  times as long as yours and estimated at 0, you get 1% of the ticks.
+- **With fewer, another client's wrong estimates can take nearly all of your share.** Whenever you
+  have nothing waiting you count as idle, and the turns that you miss aren't made up. At a depth of
+  8, four items outstanding get half of the turns against exact estimates, a third against estimates
+  of 0, and 22% against a mix of huge ones and zeros. If items run side by side, and the other's are
+  30 times as long as yours and estimated at 0, you get 1% of the ticks.
 - You aren't shut out, even with one item: fewer than 3 × `depth` others complete between two of
   yours.
 - If both queues are long, a steady estimate that's low, or up to twice too high, costs its own
