@@ -282,6 +282,20 @@ test "items that consume nothing all go ahead of a client in debt" {
   expect longest_gap(server.run(1002), bo) == 1000
 }
 
+test "a broken job that's retried forever doesn't stop another client's work" {
+  (estimate, depth) = (each(0, 100), each(1, 3, 8))
+  var server = Server(depth), bos_turns = 0
+  (bo, ann) = (server.scheduler.add_client(), server.scheduler.add_client())
+  server.submit(bo, 5050, estimate: 100, actual: 100)
+  server.submit(ann, depth + 1, estimate, actual: 0)
+  for _ in 0..5050 {
+    if server.run(1) == [bo] { bos_turns += 1 } else { server.submit(ann, 1, estimate, actual: 0) }
+  }
+
+  // Each of Bo's items is worth 100 of Ann's.
+  expect bos_turns >= 50
+}
+
 // A zero leaves Ann's clock where it was, so she can take every place before Bo's next item.
 test "a steady estimate leaves a rival its outstanding items for each depth of the other's" {
   (depth, outstanding) = each((2, 1), (3, 1), (3, 2), (8, 1), (8, 2), (8, 4), (8, 7))
