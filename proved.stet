@@ -34,6 +34,10 @@ pub type Run {
   // A rival's clock, and how often the watched client has since been admitted at or before it.
   mark: VirtualTime = 0,
   passes: Passes = Passes {},
+
+  // How much of the mark the virtual time had reached when it was set. The rest is the rival's
+  // debt.
+  reached: VirtualTime = 0,
 }
   claim @scheduler.has(@watched) and @scheduler.in_flight == @tickets.size
 
@@ -86,17 +90,14 @@ pub type Run {
       or (@charges.get(ticket.charge) is some(charge) and charge.from == ticket.horizon)
   }
 
-  // Whatever it estimates, it gets at most three depths of items in ahead of a rival, provided that
-  // each of them consumes something.
-  claim @passes.had_free_item or @passes.early + @passes.late <= 3 * @scheduler.depth
-  claim @mark <= @scheduler.virtual_time and horizon_gains(@scheduler, @mark, @passes.early)
-  claim @passes.had_free_item
-    or @passes.late
-      <= if has_paid_past(@charges, @mark) {
-        @scheduler.depth
-      } else {
-        @tickets.count(ticket => ticket.client == @watched and ticket.horizon >= @mark)
-      }
+  // Whatever it estimates and consumes, it gets at most three depths of items in ahead of a rival,
+  // and one more for each of its cheapest ticks that the rival was in debt.
+  claim (@passes.early + @passes.late - 3 * @scheduler.depth) * cheapest_tick(@prices)
+    <= @mark - @reached
+  claim @reached <= @mark and @reached <= @scheduler.virtual_time
+  claim horizon_gains(@scheduler, @reached, @passes.early)
+  claim @passes.late == 0 or (@passes.late - 1) * cheapest_tick(@prices) <= @mark - @reached
+  claim are_paid_for(@passes, @charges, @reached, cheapest_tick(@prices))
 
   // A ticket always meets the requirements of `complete`.
   claim every ticket in @tickets {
@@ -108,8 +109,9 @@ pub type Run {
 data Submission { item: Int, at: Time }
 data Admission { item: Int, at: Time, waited: Time }
 
-// The early passes come before the horizon reaches the mark, and the late ones after.
-data Passes { early: Size = 0, late: Size = 0, had_free_item: Bool = false }
+// The early passes come before the horizon gets to `reached`, and the late ones after. `first_late`
+// is a position in the charges.
+data Passes { early: Size = 0, late: Size = 0, first_late: Size = 0 }
 
 // The watched client can have any id, since `others` are added before it.
 pub fn Run.new(depth: Depth, others: [Weights], weights: Weights) -> Run {
@@ -121,11 +123,10 @@ pub fn Run.new(depth: Depth, others: [Weights], weights: Weights) -> Run {
 
 pub fn Run.add_client(edit self, weights: Weights) -> ClientId { @scheduler.add_client(weights) }
 
-// Starts to count passes of any clock that the virtual time has reached, such as a newcomer's.
+// Starts to count passes of any clock, such as a newcomer's or that of a client in debt.
 pub fn Run.set_mark(edit self, mark: VirtualTime) {
-  require mark <= @scheduler.virtual_time
-
   @mark = mark
+  @reached = min(mark, @scheduler.virtual_time)
   @passes = Passes {}
 }
 
@@ -152,7 +153,7 @@ pub fn Run.admit(edit self, now: Time) {
     }
   }
 
-  proof paying_passes_the_mark(@charges, @mark)
+  proof passes_move_the_clock(@passes, @charges, @reached, cheapest_tick(@prices))
   (item, ticket) = @scheduler.admit(now) else return
   if ticket.client == @watched {
     @admitted.push(Admission { item, at: now, waited: ticket.waited })
@@ -164,7 +165,8 @@ pub fn Run.admit(edit self, now: Time) {
     })
 
     if ticket.virtual_start <= @mark {
-      if ticket.horizon < @mark { @passes.early += 1 } else { @passes.late += 1 }
+      if @passes.late == 0 { @passes.first_late = ticket.charge }
+      if ticket.horizon < @reached { @passes.early += 1 } else { @passes.late += 1 }
     }
   }
 
@@ -185,8 +187,6 @@ pub fn Run.complete(edit self, at: Size, actual: Demand) {
     } else if correction > 0 {
       @charges.push(Charge { cost: correction })
     }
-
-    if actual == Demand {} { @passes.had_free_item = true }
   }
 
   @scheduler.complete(ticket, actual)
@@ -199,6 +199,10 @@ pub proof fn use_is_exact_after_corrections(run: Run, resource: Resource) {
     report.in_flight > 0
       or report.used.of(resource) == run.consumed.sum(actual => actual.of(resource))
   }
+}
+
+spec fn cheapest_tick(prices: Prices) -> Int {
+  min(prices.processor, min(prices.disk, prices.graphics))
 }
 
 spec fn is_longest(wait: Int, admitted: [Admission]) -> Bool {

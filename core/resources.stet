@@ -58,7 +58,9 @@ pub fn Prices.charge(self, demand: Demand) -> VirtualTime {
   spec costs = [demand.processor * @processor, demand.disk * @disk, demand.graphics * @graphics]
 
   claim costs.has(result) and every cost in costs { cost <= result }
-  claim result >= 0
+
+  // No item is free.
+  claim result > 0
 
   processor = i128(demand.processor) * @processor
   disk = i128(demand.disk) * @disk

@@ -1,31 +1,35 @@
 // What the proofs about a Run keep track of.
 part of proved
 
-// The horizon reaches the mark by the end of the first round that began at or after it.
-spec fn horizon_gains(scheduler: Scheduler<Int>, mark: Int, early: Int) -> Bool {
+// The horizon gets to a point by the end of the first round that began at or after it.
+spec fn horizon_gains(scheduler: Scheduler<Int>, point: Int, early: Int) -> Bool {
   clocks = scheduler.clocks()
   early
-    <= if clocks.horizon >= mark {
+    <= if clocks.horizon >= point {
       2 * scheduler.depth
-    } else if clocks.round_start >= mark {
+    } else if clocks.round_start >= point {
       scheduler.depth + clocks.admitted_in_round
     } else {
       clocks.admitted_in_round
     }
 }
 
-// The late passes are all in flight, until the first to complete takes the clock past the mark for
-// good.
-spec fn has_paid_past(charges: [Charge], mark: Int) -> Bool {
-  any first in 0..charges.size {
-    charges[first].from >= mark and any paid in first..charges.size {
-      charges[paid].cost > 0 and not charges[paid].is_estimate
-    }
-  }
+// Each late pass has left a charge of at least `least`, which no refund takes away.
+spec fn are_paid_for(passes: Passes, charges: [Charge], reached: Int, least: Int) -> Bool {
+  passes.late == 0
+    or (passes.first_late < charges.size
+      and charges[passes.first_late].from >= reached
+      and passes.late <= charges[passes.first_late..].count(charge => charge.cost >= least))
 }
 
-proof fn paying_passes_the_mark(charges: [Charge], mark: Int) {
-  claim if has_paid_past(charges, mark) { reading(charges) > mark }
+proof fn passes_move_the_clock(passes: Passes, charges: [Charge], reached: Int, least: Int) {
+  require least > 0 and are_paid_for(passes, charges, reached, least)
+  claim passes.late == 0 or reading(charges) >= reached + passes.late * least
 
   reading_has_every_cost(charges)
+  if passes.late > 0 { costs_add_up(charges[passes.first_late..], least) }
+}
+
+proof fn costs_add_up(charges: [Charge], least: Int) {
+  claim charges.sum(charge => charge.cost) >= least * charges.count(charge => charge.cost >= least)
 }

@@ -354,3 +354,33 @@ test "a refund that pays for the next estimate doesn't prolong a rival's wait" {
   estimates: List<Ticks> = [1 << 56, 100, 1000, 1000, 200, 200, 100, 0, 0]
   expect longest_gap(turns_of_short_queue(estimates, 1, depth: 3, count: 400), true) < 9
 }
+
+// Ann's items consume these ticks in rotation, which are often none.
+type Crumb = Int where 0 <= it <= 2
+type Crumbs = List<Crumb> where 1 <= it.size <= 4
+
+// Bo's last item leaves him in debt, which Ann works off by no less than her cheapest tick a time.
+test "however little its items consume, a client can't shut out a rival in debt" (
+  guesses: Guesses,
+  crumbs: Crumbs,
+  weights: [Few; 3],
+  bos_ticks: Few,
+  outstanding: Few,
+  depth: Few,
+) {
+  var server = Server(depth), served = List<ClientId>()
+  [processor, disk, graphics] = weights
+  ann = server.scheduler.add_client(Weights { processor, disk, graphics })
+  bo = server.scheduler.add_client()
+  for at, estimate in estimates_of(guesses, fall: 0) {
+    server.submit(ann, 1, estimate, actual: crumbs[at % crumbs.size])
+  }
+
+  server.submit(bo, outstanding, estimate: bos_ticks, actual: bos_ticks)
+  for _ in 0..400 {
+    served += server.run(1)
+    if served.last() == bo { server.submit(bo, 1, estimate: bos_ticks, actual: bos_ticks) }
+  }
+
+  expect longest_gap(served, bo) <= 3 * depth + bos_ticks * max(processor, max(disk, graphics))
+}
