@@ -53,15 +53,21 @@ pub fn Prices.new(weights: Weights) -> Prices {
   }
 }
 
-// Returns the largest weighted demand.
+// Returns the largest weighted demand. A demand of nothing costs as much as the cheapest tick, or
+// any number of them could go ahead of a waiting client.
 pub fn Prices.charge(self, demand: Demand) -> VirtualTime {
   spec costs = [demand.processor * @processor, demand.disk * @disk, demand.graphics * @graphics]
 
-  claim costs.has(result) and every cost in costs { cost <= result }
+  claim if demand == Demand {} {
+    result == min(@processor, min(@disk, @graphics))
+  } else {
+    costs.has(result) and every cost in costs { cost <= result }
+  }
 
   // No item is free.
   claim result > 0
 
+  if demand == Demand {} { return min(@processor, min(@disk, @graphics)) }
   processor = i128(demand.processor) * @processor
   disk = i128(demand.disk) * @disk
   graphics = i128(demand.graphics) * @graphics

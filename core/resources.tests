@@ -4,7 +4,22 @@ test "an item is charged for its largest demand alone" {
   expect even.charge(Demand { processor: 9, disk: 2, graphics: 4 }) == 9 * virtual_tick
   expect even.charge(Demand { processor: 1, disk: 7, graphics: 7 }) == 7 * virtual_tick
   expect even.charge(Demand { graphics: 3 }) == 3 * virtual_tick
-  expect even.charge(Demand {}) == 0
+}
+
+test "a demand of nothing costs one tick of the resource with the greatest weight" (
+  weights: Weights,
+) {
+  prices = Prices(weights)
+  one_tick = if weights.processor >= max(weights.disk, weights.graphics) {
+    Demand { processor: 1 }
+  } else if weights.disk >= weights.graphics {
+    Demand { disk: 1 }
+  } else {
+    Demand { graphics: 1 }
+  }
+
+  expect prices.charge(Demand {}) == prices.charge(one_tick)
+  expect even.charge(Demand {}) == virtual_tick
 }
 
 test "a weight can change which demand is the largest" {

@@ -252,34 +252,26 @@ fn share_of_short_queue(estimates: [Ticks], outstanding: Size, depth: Int) -> In
   turns_of_short_queue(estimates, outstanding, depth, 3000).count(is_bos => is_bos)
 }
 
-// These three record what a rival loses, which NOTES.md has as open questions.
+// These two record what a rival loses, which NOTES.md has as open questions.
 test "wrong estimates can take turns from a rival with fewer items outstanding than the depth" {
   expect share_of_short_queue([100], outstanding: 4, depth: 8) == 1500
   expect share_of_short_queue([1], outstanding: 4, depth: 8) == 1497
-  expect share_of_short_queue([0], outstanding: 4, depth: 8) == 1000
+  expect share_of_short_queue([0], outstanding: 4, depth: 8) == 1497
 
   mixed: List<Ticks> = [1 << 56, 1000, 1 << 56, 200, 200, 200, 200, 0, 0, 50, 1, 0, 0, 0]
-  expect share_of_short_queue(mixed, outstanding: 4, depth: 8) == 668
+  expect share_of_short_queue(mixed, outstanding: 4, depth: 8) == 847
 }
 
-// Ann takes all eight places at once, so Bo gets 4 x 100 ticks for each 8 x 3,000 of hers.
 test "long items that are estimated at nothing can take nearly all of a short queue's share" {
-  (estimate, percent) = each((3000, 49), (0, 1))
+  (outstanding, estimate, percent) =
+    each((4, 3000, 49), (4, 0, 13), (7, 3000, 49), (7, 0, 3), (7, 1, 3))
   var server = Server(8)
   (ann, bo) = (server.scheduler.add_client(), server.scheduler.add_client())
   server.submit(ann, 3000, estimate, actual: 3000)
-  server.submit(bo, 4, estimate: 100, actual: 100)
+  server.submit(bo, outstanding, estimate: 100, actual: 100)
   server.run_side_by_side(until: 1_000_000, repeater: bo)
   (anns, bos) = (server.scheduler.report(ann).used.disk, server.scheduler.report(bo).used.disk)
   expect 100 * bos / (anns + bos) == percent
-}
-
-test "items that consume nothing all go ahead of a client in debt" {
-  var server = Server(3)
-  (ann, bo) = (server.scheduler.add_client(), server.scheduler.add_client())
-  server.submit(bo, 2, estimate: 1, actual: 1)
-  server.submit(ann, 1000, estimate: 0, actual: 0)
-  expect longest_gap(server.run(1002), bo) == 1000
 }
 
 test "a broken job that's retried forever doesn't stop another client's work" {
@@ -296,7 +288,7 @@ test "a broken job that's retried forever doesn't stop another client's work" {
   expect bos_turns >= 50
 }
 
-// A zero leaves Ann's clock where it was, so she can take every place before Bo's next item.
+// A low estimate hardly moves Ann's clock, so she can take every place before Bo's next item.
 test "a steady estimate leaves a rival its outstanding items for each depth of the other's" {
   (depth, outstanding) = each((2, 1), (3, 1), (3, 2), (8, 1), (8, 2), (8, 4), (8, 7))
   due = 600 * outstanding / (outstanding + depth)

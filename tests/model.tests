@@ -52,6 +52,13 @@ fn weighted(weights: Weights, demand: Demand) -> List<i128> {
 
 fn largest(numbers: [i128]) -> i128 { numbers.max() else 0 }
 
+// A demand of no ticks costs what one does on the resource with the greatest weight.
+fn cost_of(weights: Weights, demand: Demand) -> i128 {
+  if demand != Demand {} { return largest(weighted(weights, demand)) }
+  greatest = max(weights.processor, max(weights.disk, weights.graphics))
+  largest(weighted(Weights.all(greatest), Demand { disk: 1 }))
+}
+
 fn Plain.count(self, status: Status) -> Int { @items.count(item => item.status == status) }
 
 fn Plain.virtual_time(self) -> i128 { max(@drained_at, largest(@items.map(item => item.start))) }
@@ -79,11 +86,7 @@ fn Plain.admit(edit self, now: Int) -> Int? {
   @history.push(@virtual_time())
   item = @items[chosen]
   edit client = @clients[item.client]
-  client.charges.push(Charge {
-    from: horizon,
-    cost: largest(weighted(client.weights, item.demand)),
-  })
-
+  client.charges.push(Charge { from: horizon, cost: cost_of(client.weights, item.demand) })
   @items[chosen] = Item {
     ..item,
     status: :in_flight,
@@ -99,7 +102,7 @@ fn Plain.complete(edit self, at: Int, actual: Demand) {
   item = @items[at]
   @items[at] = Item { ..item, demand: actual, status: :completed }
   edit client = @clients[item.client]
-  excess = largest(weighted(client.weights, actual)) - client.charges[item.charge].cost
+  excess = cost_of(client.weights, actual) - client.charges[item.charge].cost
   if excess > 0 {
     client.charges.push(Charge { cost: excess })
   } else {
