@@ -90,6 +90,55 @@ test "an underestimate is paid for, and an overestimate is refunded" {
   expect run(edit scheduler, 6) == order
 }
 
+// Bo submits three items of 100 ticks, and then Ann submits 1,000 that consume `actual`. Returns
+// the order of admission, and Ann's report.
+fn against_bo(weights: Weights, estimate: Demand, actual: Demand) -> (Text, Report) {
+  var scheduler = Scheduler<Text>.new(1), order = ""
+  (bo, ann) = (scheduler.add_client(), scheduler.add_client(weights))
+  scheduler.submit_many(bo, "b", 3, Demand { processor: 100 })
+  scheduler.submit_many(ann, "a", 1000, estimate)
+  while scheduler.admit(0) is some((name, ticket)) {
+    order.add(name)
+    scheduler.complete(ticket, if name == "a" { actual } else { Demand { processor: 100 } })
+  }
+
+  (order, scheduler.report(ann))
+}
+
+// The order in which Ann gets this many turns between two of Bo's.
+fn order_with_gap(turns: Size) -> Text {
+  gap = "a".repeat(turns)
+  "b{gap}b{gap}b{"a".repeat(1000 - 2 * turns)}"
+}
+
+const uneven = Weights { processor: 1, disk: 4, graphics: 2 }
+
+test "an item that consumes nothing costs the cheapest tick, and adds no use" {
+  (weights, turns) = each((Weights {}, 100), (uneven, 400))
+  (order, report) = against_bo(weights, Demand { processor: each(0, 100) }, actual: Demand {})
+  expect order == order_with_gap(turns)
+  expect report.completed == 1000 and report.used == Usage {} and report.bottleneck is none
+}
+
+test "an item that consumes one tick costs just that tick, even if it's estimated at nothing" {
+  (estimate, actual, turns, used) = each(
+    (Demand { disk: 1 }, Demand { disk: 1 }, 400, Usage { disk: 1000 }),
+    (Demand {}, Demand { processor: 1 }, 100, Usage { processor: 1000 }),
+  )
+  (order, report) = against_bo(uneven, estimate, actual)
+  expect order == order_with_gap(turns) and report.used == used
+}
+
+test "an estimate of nothing costs a tick while it's in flight, and adds no use" {
+  var scheduler = Scheduler<Text>.new(4), order = ""
+  (ann, bo) = (scheduler.add_client(), scheduler.add_client())
+  scheduler.submit_many(ann, "a", 4, Demand {})
+  scheduler.submit_many(bo, "b", 4, Demand { disk: 1 })
+  while scheduler.admit(0) is some((name, _)) { order.add(name) }
+  expect order == "abab"
+  expect scheduler.report(ann).used == Usage {} and scheduler.report(ann).bottleneck is none
+}
+
 test "a report follows an item from waiting to completed" {
   var scheduler = Scheduler<Text>.new(3)
   ann = scheduler.add_client()

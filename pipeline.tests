@@ -31,6 +31,21 @@ test "a slow disk holds back admission" {
   expect pipeline.start(:processor, 0) is none
 }
 
+test "items that consume nothing take turns with the others" {
+  var pipeline = Pipeline<Text>.new(each(1, 3)), order = ""
+  (bo, ann) = (pipeline.add_client(), pipeline.add_client())
+  for _ in 0..3 { pipeline.submit(bo, "b", Demand { disk: 2 }, 0) }
+  for _ in 0..7 { pipeline.submit(ann, "a", Demand {}, 0) }
+  for _ in 0..10 {
+    for resource in Resource.all {
+      ticks = if pipeline.start(resource, 0) == "b" and resource == :disk { 2 } else { 0 }
+      if pipeline.finish(resource, ticks) is some(completed) { order.add(completed.item) }
+    }
+  }
+
+  expect order == "baabaabaaa" and pipeline.report(ann).used == Usage {}
+}
+
 test "a resource that has no item can't finish" {
   var pipeline = Pipeline<Int>.new(1)
   resource = each(Resource.all)

@@ -102,6 +102,18 @@ test "a job that needs no disk or graphics is corrected before the next is admit
   expect run([Weights {}, Weights {}], jobs, depth: each(1, 3)).completed_at == [100, 300, 200]
 }
 
+test "jobs that consume nothing take turns with the others" {
+  jobs = List.filled(3, exact(0, 0, Demand { processor: 100 }))
+    + List.filled(1000, exact(1, 0, Demand {}))
+  outcome = run([Weights {}, Weights {}], jobs, depth: 3)
+  expect outcome.completed_at[..3] == [100, 200, 300]
+  for at, time in outcome.completed_at[3..] {
+    expect time == if at < 100 { 100 } else if at < 200 { 200 } else { 300 }
+  }
+
+  expect outcome.reports[1].used == Usage {} and outcome.reports[1].bottleneck is none
+}
+
 // A plain version, which works out when each job will complete as soon as it's admitted. At each
 // tick it completes all that's due, submits what arrives, and only then admits.
 fn plain_run(clients: [Weights], jobs: [Job], depth: Depth) -> Outcome {
