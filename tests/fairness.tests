@@ -252,7 +252,7 @@ fn share_of_short_queue(estimates: [Ticks], outstanding: Size, depth: Int) -> In
   turns_of_short_queue(estimates, outstanding, depth, 3000).count(is_bos => is_bos)
 }
 
-// These two record what a rival loses, which NOTES.md has as open questions.
+// These three record what a short queue loses, which README.md warns of.
 test "wrong estimates can take turns from a rival with fewer items outstanding than the depth" {
   expect share_of_short_queue([100], outstanding: 4, depth: 8) == 1500
   expect share_of_short_queue([1], outstanding: 4, depth: 8) == 1497
@@ -260,18 +260,52 @@ test "wrong estimates can take turns from a rival with fewer items outstanding t
 
   mixed: List<Ticks> = [1 << 56, 1000, 1 << 56, 200, 200, 200, 200, 0, 0, 50, 1, 0, 0, 0]
   expect share_of_short_queue(mixed, outstanding: 4, depth: 8) == 847
+
+  // The worst that a search found.
+  worst: List<Ticks> = [1 << 56, 1, 1 << 40, 200, 100, 1 << 40, 0, 0, 0, 0, 1, 0, 1 << 56, 1 << 40]
+  expect share_of_short_queue(worst, outstanding: 4, depth: 8) == 789
+}
+
+// As above, at a depth of 8, but items run side by side and each of Ann's consumes `length` ticks.
+// Returns Bo's percentage of the ticks.
+fn percent_against_long_items(
+  estimates: [Ticks],
+  length: Ticks,
+  outstanding: Size,
+  until: Int,
+) -> F64 {
+  var server = Server(8)
+  (ann, bo) = (server.scheduler.add_client(), server.scheduler.add_client())
+  for at in 0..3000 {
+    server.submit(ann, 1, estimates[at % estimates.size], actual: length)
+  }
+
+  server.submit(bo, outstanding, estimate: 100, actual: 100)
+  server.run_side_by_side(until, repeater: bo)
+  (anns, bos) = (server.scheduler.report(ann).used.disk, server.scheduler.report(bo).used.disk)
+  100.0 * F64(bos) / F64(anns + bos)
 }
 
 test "long items that are estimated at nothing can take nearly all of a short queue's share" {
-  (outstanding, estimate, percent) =
-    each((4, 3000, 49), (4, 0, 13), (7, 3000, 49), (7, 0, 3), (7, 1, 3))
-  var server = Server(8)
-  (ann, bo) = (server.scheduler.add_client(), server.scheduler.add_client())
-  server.submit(ann, 3000, estimate, actual: 3000)
-  server.submit(bo, outstanding, estimate: 100, actual: 100)
-  server.run_side_by_side(until: 1_000_000, repeater: bo)
-  (anns, bos) = (server.scheduler.report(ann).used.disk, server.scheduler.report(bo).used.disk)
-  expect 100 * bos / (anns + bos) == percent
+  (outstanding, estimate, percent) = each(
+    (4, 3000, "49.2"),
+    (4, 0, "13.9"),
+    (7, 3000, "50.0"),
+    (7, 0, "3.2"),
+    (7, 1, "3.2"),
+    (8, 0, "49.9"),
+    (1, 3000, "12.5"),
+  )
+  expect percent_against_long_items([estimate], 3000, outstanding, 1_000_000).to_fixed(1) == percent
+}
+
+// The worst that a search of estimates found. Ann takes all eight places at once, so Bo gets just
+// the items that he has outstanding for each eight of hers, however long those are.
+test "seven estimates of nothing and a huge one take the most, and more with longer items" {
+  (outstanding, length, percent) = each((4, 3000, "1.6"), (1, 3000, "0.41"), (1, 300_000, "0.0042"))
+  estimates: List<Ticks> = [0, 0, 0, 0, 0, 0, 0, 1 << 40]
+  share = percent_against_long_items(estimates, length, outstanding, until: 1000 * length / 3)
+  expect share.to_fixed(percent.size - 2) == percent
 }
 
 test "a broken job that's retried forever doesn't stop another client's work" {
