@@ -5,6 +5,10 @@ Each item is charged for its largest weighted demand, so busy clients get equal 
 resource each leans on most. Items are admitted on an estimate, which is corrected when they
 complete. The package reads no clock and runs nothing: you give it the time, in ticks of any unit.
 
+No item is free. A demand of no ticks, whether it's an estimate or what was consumed, costs what one
+tick does on the resource where its client has the greatest weight, which is its cheapest tick. That
+affects only the client's place in the queue, and its report still shows the real ticks.
+
 Add it to a program with `stet add DIR studio/drfq`, where DIR is this folder.
 
 ```stet
@@ -45,8 +49,12 @@ demo/main.stet shows four artists sharing a server. Build it with
 `stet build demo/main.stet -o tmp/demo`, and run `tmp/demo`.
 
 A weight is from 1 to 2^20, and can differ by resource. An item takes up to 2^56 ticks of each
-resource, and the clocks hold 2^87 in all, which overestimates can use up too. Clients can't be
-removed, and items can't be canceled.
+resource, and the clocks hold 2^87 in all. Clients can't be removed, and items can't be canceled.
+
+**Estimates aren't capped, and enough huge ones make the scheduler panic,** since an overestimate
+can use up the clocks too. It takes three to six billion estimates of 2^56 ticks, the fewer at a
+greater depth, and one client can give that many in a few minutes. Cap the estimates of any client
+that you don't trust.
 
 ## Wrong estimates
 These are results of tests, with two clients. Unless it says otherwise, their items all consume the
@@ -55,9 +63,19 @@ same and complete in order.
   Another client's estimates then cost you no more than 2 × `depth` turns over a run.
 - **With fewer, another client's wrong estimates can take nearly all of your share.** Whenever you
   have nothing waiting you count as idle, and the turns that you miss aren't made up. At a depth of
-  8, four items outstanding get half of the turns against exact estimates, a third against estimates
-  of 0, and 22% against a mix of huge ones and zeros. If items run side by side, and the other's are
-  30 times as long as yours and estimated at 0, you get 1% of the ticks.
+  8, four items outstanding get half of the turns against exact estimates or estimates of 0, and 26%
+  against the worst mix that we know of.
+- **It's worse if items run side by side and the other's are long.** The table has your share of the
+  ticks, at a depth of 8. The last column is the worst that we know of, and has no floor: it falls
+  as the other's items get longer, to 0.004% if you keep one outstanding and they're 3,000 times as
+  long.
+
+  | Against items 30 times as long, estimated | exactly | at 0 or 1 | at 0, but each eighth is huge |
+  |-|-|-|-|
+  | You keep 7 outstanding | 50% | 3% | 3% |
+  | You keep 4 | 49% | 14% | 1.6% |
+  | You keep 1 | 12% | 3% | 0.4% |
+
 - You aren't shut out, even with one item: fewer than 3 × `depth` others complete between two of
   yours.
 - If both queues are long, a steady estimate that's low, or up to twice too high, costs its own
@@ -81,8 +99,9 @@ For each call of the `Scheduler`:
   older next item.
 - Submitting puts an item at the back of its client's queue, and an admitted item comes from the
   front. Nothing else changes a queue.
-- A charge is the largest weighted demand. A correction adds all of an underestimate, and refunds no
-  more than was overestimated.
+- A charge is the largest weighted demand, or the client's cheapest tick for a demand of nothing,
+  and is never zero. A correction adds all of an underestimate, and refunds no more than was
+  overestimated.
 - The reported bottleneck is a resource with the largest weighted use, by the weights as rounded.
 - A client that had nothing waiting resumes no earlier than the virtual time, which never goes back.
 - The virtual time moves only to an admitted item's virtual start or, when all work is done, to the
@@ -101,9 +120,14 @@ For any run of calls in which tickets go back to their own scheduler, in any ord
 - If it never overestimates an item's cost, its clock moves only by what its own items cost, or up
   to the virtual time when it resumes. The virtual time never passes it while it waits.
 - Once the virtual time has reached a waiting client's clock, no other client gets more than 3 ×
-  `depth` items admitted ahead of it, whatever that one estimates. This limits their number, and not
-  their length. It stops at items that consume no ticks at all, and starts afresh if a correction
-  moves the waiting client's own clock on.
+  `depth` items admitted ahead of it, whatever that one estimates or consumes, even nothing.
+- A waiting client whose clock is still ahead of the virtual time is in debt. Another client gets at
+  most 3 × `depth` items ahead of it, plus as many of that one's cheapest ticks as fit in the debt.
+  So with weights of 1, a debt of 100 ticks allows up to 100 more.
+
+Those two limit the number of items, and not their length. They're for each other client, so keep an
+artist's retries under one id. They start afresh if a correction moves the waiting client's own
+clock on.
 
 For the `Pipeline`:
 - Items go through the three resources in turn, in the order of admission, and `start` gives a free
@@ -114,9 +138,9 @@ For the `Pipeline`:
 The proofs are about calls that return, and were made with numbers and ids as the items.
 
 ## What's only tested
-- That shares come out fair over a run, that a client in debt gets its turn again, and all that's
-  under Wrong estimates (tests/fairness.tests).
-- That valid calls don't panic. tests/model.tests also compares every step with a plain version.
+- That shares come out fair over a run, and all that's under Wrong estimates (tests/fairness.tests).
+- That valid calls don't panic, short of the overflow above, which was measured by hand.
+  tests/model.tests also compares every step with a plain version.
 - That a weight is rounded by less than two parts in a million, and which resource wins a tie for
   the bottleneck.
 - The replay, which replay.tests compares with a plain version.

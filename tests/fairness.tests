@@ -288,13 +288,16 @@ fn percent_against_long_items(
 
 test "long items that are estimated at nothing can take nearly all of a short queue's share" {
   (outstanding, estimate, percent) = each(
-    (4, 3000, "49.2"),
-    (4, 0, "13.9"),
+    (8, 0, "49.9"),
     (7, 3000, "50.0"),
     (7, 0, "3.2"),
     (7, 1, "3.2"),
-    (8, 0, "49.9"),
+    (4, 3000, "49.2"),
+    (4, 0, "13.9"),
+    (4, 1, "13.9"),
     (1, 3000, "12.5"),
+    (1, 0, "3.2"),
+    (1, 1, "3.2"),
   )
   expect percent_against_long_items([estimate], 3000, outstanding, 1_000_000).to_fixed(1) == percent
 }
@@ -302,7 +305,8 @@ test "long items that are estimated at nothing can take nearly all of a short qu
 // The worst that a search of estimates found. Ann takes all eight places at once, so Bo gets just
 // the items that he has outstanding for each eight of hers, however long those are.
 test "seven estimates of nothing and a huge one take the most, and more with longer items" {
-  (outstanding, length, percent) = each((4, 3000, "1.6"), (1, 3000, "0.41"), (1, 300_000, "0.0042"))
+  (outstanding, length, percent) =
+    each((7, 3000, "3.2"), (4, 3000, "1.6"), (1, 3000, "0.41"), (1, 300_000, "0.0042"))
   estimates: List<Ticks> = [0, 0, 0, 0, 0, 0, 0, 1 << 40]
   share = percent_against_long_items(estimates, length, outstanding, until: 1000 * length / 3)
   expect share.to_fixed(percent.size - 2) == percent
