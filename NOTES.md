@@ -8,17 +8,20 @@ None.
 2. My items are admitted in the order that I submitted them, each exactly once.
 3. An item costs me its largest weighted demand, and a wrong estimate never makes it cheaper. No
    item is free: a demand of no ticks, estimated or consumed, costs what one tick does on the
-   resource where I have the greatest weight.
+   resource where my weight times the number of units is greatest.
 4. Being idle never builds up credit.
-5. After corrections, my recorded use of each resource is the ticks that I really consumed, and that
-   may be none.
+5. After corrections, my recorded use of each resource is the ticks that my own items really
+   consumed, however items overtake each other, and that may be none.
 6. Nobody can shut me out by giving wrong estimates, or with an endless supply of items that consume
    nothing.
 7. If I never overestimate, I'm charged for my own items and no more.
+8. A unit has one item at a time, and a free one is never refused while an item is ready for it.
+9. My item visits each resource that it doesn't skip exactly once, in turn, and never queues at one
+   that it skips.
 
 ## Other rules
-- Each client has a weight for each resource, and a demand is divided by it. Rounding may decide a
-  near tie for the bottleneck.
+- Each client has a weight for each resource, and a demand is divided by that weight times the
+  resource's units. Rounding may decide a near tie for the bottleneck.
 - Each item is charged alone, so a client that alternates disk-heavy and processor-heavy items pays
   for the peak of each.
 - The charge for a demand of no ticks affects only the client's place in the queue. Recorded use and
@@ -40,4 +43,13 @@ None.
   client has been idle since.
 - Of two items with the same virtual start, the one that was submitted first is admitted first.
 - When nothing is waiting or in flight, all debts are forgotten, and every client starts level.
-- Within one tick of a replay, completions come first, then arrivals, and then the next admission.
+- A free disk or graphics unit takes the ready item that was admitted earliest, whichever was ready
+  first.
+- An estimate of no ticks isn't a skip. Ticks estimated for a skipped resource are charged, and
+  corrected like any wrong estimate.
+- Within one tick of a replay, the processors' finished jobs move on first. Then the disks finish
+  and begin all that they can, and then the graphics engines. Arrivals come next. Admissions come
+  last, one at a time, and each goes as far as it can in that tick before the next.
+- A replayed job that needs no ticks of a resource that it visits still needs a free unit there.
+- A wait for the disk or graphics runs from when a job is ready for it until it begins there, and
+  counts once it has begun.
