@@ -16,6 +16,8 @@ pub type Demand = resources.Demand
 pub type Usage = resources.Usage
 pub type Weight = resources.Weight
 pub type Weights = resources.Weights
+pub type UnitCount = resources.UnitCount
+pub type Units = resources.Units
 pub type VirtualTime = resources.VirtualTime
 
 // A reading of the caller's clock, in ticks.
@@ -85,6 +87,7 @@ type Client<T: Owned> {
 // T is the caller's own description of an item.
 pub type Scheduler<T: Owned> {
   pub readonly depth: Depth,
+  pub readonly units: Units,
   pub readonly waiting: Size = 0,
   pub readonly in_flight: Size = 0,
 
@@ -120,7 +123,7 @@ pub type Scheduler<T: Owned> {
       and every client in @clients { client.account.clock.start <= @virtual_time }
   }
   claim @admitted_in_round <= @depth
-  claim every pub method { @depth == old @depth }
+  claim every pub method { @depth == old @depth and @units == old @units }
   claim every pub method except [add_client] { @clients.size == old @clients.size }
   claim @in_flight == @clients.sum(client => client.in_flight)
   claim @waiting == @clients.sum(client => client.queue.size)
@@ -134,11 +137,11 @@ pub type Scheduler<T: Owned> {
     }
   }
 
-// A depth of 3 lets all the resources work at once. A greater one keeps them busier when items
-// differ, and a smaller one gets a newcomer's item through sooner.
-pub fn Scheduler.new(depth: Depth) -> Scheduler<T> {
+// A depth of all the units together, which is 3 by default, lets them all work at once. A greater
+// one keeps them busier when items differ, and a smaller one gets a newcomer's item through sooner.
+pub fn Scheduler.new(depth: Depth, units: Units = Units {}) -> Scheduler<T> {
   claim result.depth == depth and result.in_flight == 0 and result.clients.size == 0
-  claim result.time == 0
+  claim result.units == units and result.time == 0
   claim result.clocks() == Clocks {
     virtual_time: 0,
     horizon: 0,
@@ -147,17 +150,17 @@ pub fn Scheduler.new(depth: Depth) -> Scheduler<T> {
     latest_finish: 0,
   }
 
-  Scheduler { depth, clients: [], lineup: Lineup() }
+  Scheduler { depth, units, clients: [], lineup: Lineup() }
 }
 
 pub fn Scheduler.add_client(edit self, weights: Weights = Weights {}) -> ClientId {
   claim result.index == old @clients.size and @clients.size == old @clients.size + 1
-  claim identical(@account(result), Account(weights)) and @queue(result).size == 0
+  claim identical(@account(result), Account(weights, @units)) and @queue(result).size == 0
   claim @tally(result) == Tally { total_wait: 0, longest_wait: 0, in_flight: 0, completed: 0 }
   claim @keeps_others(old self, result) and @clocks() == (old self).clocks()
   claim @time == old @time
 
-  @clients.push(Client { account: Account(weights), queue: Deque() })
+  @clients.push(Client { account: Account(weights, @units), queue: Deque() })
   @lineup.add_client()
   ClientId { index: @clients.size - 1 }
 }

@@ -139,6 +139,24 @@ test "an estimate of nothing costs a tick while it's in flight, and adds no use"
   expect scheduler.report(ann).used == Usage {} and scheduler.report(ann).bottleneck is none
 }
 
+test "an item is charged for its share of the server" {
+  var scheduler = Scheduler<Text>.new(1, Units { processor: 4 })
+  (ann, bo) = (scheduler.add_client(), scheduler.add_client())
+  scheduler.submit_many(ann, "a", 8, Demand { processor: 100 })
+  scheduler.submit_many(bo, "b", 3, Demand { processor: 200, graphics: 100 })
+  expect run(edit scheduler, 99) == "abaaaabaaab"
+  expect scheduler.report(bo).used == Usage { processor: 600, graphics: 300 }
+  expect scheduler.report(bo).bottleneck == :graphics
+}
+
+test "the cheapest tick is on the resource with the most units" {
+  var scheduler = Scheduler<Text>.new(1, Units { processor: 4 })
+  (bo, ann) = (scheduler.add_client(), scheduler.add_client())
+  scheduler.submit_many(bo, "b", 2, Demand { graphics: 100 })
+  scheduler.submit_many(ann, "a", 1000, Demand {})
+  expect run(edit scheduler, 2000) == "b{"a".repeat(400)}b{"a".repeat(600)}"
+}
+
 test "a report follows an item from waiting to completed" {
   var scheduler = Scheduler<Text>.new(3)
   ann = scheduler.add_client()

@@ -8,7 +8,7 @@ part proofs/run
 import ./core/clock { Charge, reading, reading_has_every_cost }
 import ./core/resources { Prices }
 import ./drfq {
-  ClientId, Demand, Depth, Resource, Scheduler, Ticket, Time, Ticks, VirtualTime, Weights,
+  ClientId, Demand, Depth, Resource, Scheduler, Ticket, Time, Ticks, Units, VirtualTime, Weights,
 }
 import ./pipeline { Flight, Pipeline }
 
@@ -114,11 +114,11 @@ data Admission { item: Int, at: Time, waited: Time }
 data Passes { early: Size = 0, late: Size = 0, first_late: Size = 0 }
 
 // The watched client can have any id, since `others` are added before it.
-pub fn Run.new(depth: Depth, others: [Weights], weights: Weights) -> Run {
-  var scheduler = Scheduler<Int>.new(depth)
+pub fn Run.new(depth: Depth, units: Units, others: [Weights], weights: Weights) -> Run {
+  var scheduler = Scheduler<Int>.new(depth, units)
   for each_weights in others { _ = scheduler.add_client(each_weights) }
   watched = scheduler.add_client(weights)
-  Run { scheduler, watched, prices: Prices(weights) }
+  Run { scheduler, watched, prices: Prices(weights, units) }
 }
 
 pub fn Run.add_client(edit self, weights: Weights) -> ClientId { @scheduler.add_client(weights) }

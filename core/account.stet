@@ -1,7 +1,7 @@
 // One client's virtual clock and recorded use. An item is charged its estimate when it's admitted,
 // and the charge is corrected when it completes.
 import ./clock { Charge, VirtualClock, is_settled }
-import ./resources { Demand, Prices, Usage, VirtualTime, Weights }
+import ./resources { Demand, Prices, Units, Usage, VirtualTime, Weights }
 
 pub type Account {
   pub readonly prices: Prices,
@@ -11,11 +11,11 @@ pub type Account {
   pub readonly used: Usage = Usage {},
 }
 
-pub fn Account.new(weights: Weights) -> Account {
-  claim result.prices == Prices(weights) and result.used == Usage {}
+pub fn Account.new(weights: Weights, units: Units = Units {}) -> Account {
+  claim result.prices == Prices(weights, units) and result.used == Usage {}
   claim result.clock.start == 0 and result.clock.charges.size == 0
 
-  Account { prices: Prices(weights), clock: VirtualClock() }
+  Account { prices: Prices(weights, units), clock: VirtualClock() }
 }
 
 // Makes room for this many items to be in flight.

@@ -20,7 +20,7 @@ pub fn Demand.of(self, resource: Resource) -> Ticks {
 // The ticks of any number of items, whose sum may not fit in an Int.
 pub data Usage { processor: i128 = 0, disk: i128 = 0, graphics: i128 = 0 }
 
-// The limit keeps the rounding of a price below two parts in a million.
+// The limit keeps the rounding of a price below two parts in a million, on a single unit.
 pub type Weight = Int where 1 <= it <= 1 << 20
 
 // A client's entitlement to each resource. With twice the weight, a tick costs it half as much.
@@ -30,10 +30,16 @@ pub fn Weights.all(weight: Weight) -> Weights {
   Weights { processor: weight, disk: weight, graphics: weight }
 }
 
+pub type UnitCount = Int where 1 <= it <= 1024
+
+// How many processors, disks and graphics engines a server has.
+pub data Units { processor: UnitCount = 1, disk: UnitCount = 1, graphics: UnitCount = 1 }
+
 // It's wide enough to count 2^87 ticks, so a clock never has to wrap or be reset.
 pub type VirtualTime = i128
 
-// What one tick costs at a weight of 1. Every weight up to 16 and every power of two divides it.
+// What one tick of a single unit costs at a weight of 1. Every number up to 16 divides it, and so
+// does every power of two up to 2^24.
 pub const virtual_tick = 720_720 << 20
 
 type Price = Int where 1 <= it <= virtual_tick
@@ -41,15 +47,16 @@ type Price = Int where 1 <= it <= virtual_tick
 // What a tick of each resource costs a client. Dividing once, here, keeps division out of dispatch.
 pub data Prices { processor: Price, disk: Price, graphics: Price }
 
-pub fn Prices.new(weights: Weights) -> Prices {
-  claim result.processor == virtual_tick / weights.processor
-  claim result.disk == virtual_tick / weights.disk
-  claim result.graphics == virtual_tick / weights.graphics
+// A tick on one of 16 processors is a sixteenth of the server's processing, and is priced so.
+pub fn Prices.new(weights: Weights, units: Units = Units {}) -> Prices {
+  claim result.processor == virtual_tick / (weights.processor * units.processor)
+  claim result.disk == virtual_tick / (weights.disk * units.disk)
+  claim result.graphics == virtual_tick / (weights.graphics * units.graphics)
 
   Prices {
-    processor: virtual_tick / weights.processor,
-    disk: virtual_tick / weights.disk,
-    graphics: virtual_tick / weights.graphics,
+    processor: virtual_tick / (weights.processor * units.processor),
+    disk: virtual_tick / (weights.disk * units.disk),
+    graphics: virtual_tick / (weights.graphics * units.graphics),
   }
 }
 

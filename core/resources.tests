@@ -40,6 +40,31 @@ test "no weight is off by two parts in a million" (weight: Weight) {
   expect 0 <= error * 500_000 < virtual_tick
 }
 
+test "units count as weight does" {
+  prices = Prices(Weights { disk: 3 }, Units { processor: 16, disk: 2, graphics: 5 })
+  demand = each(Demand { processor: 16 }, Demand { disk: 6 }, Demand { graphics: 5 })
+  expect prices.charge(demand) == virtual_tick
+  expect prices.charge(Demand {}) == virtual_tick / 16
+  expect prices.bottleneck(Usage { processor: 31, disk: 12, graphics: 9 }) == :disk
+}
+
+fn expect_close_price(weight: Weight, count: UnitCount) {
+  prices = Prices(Weights.all(weight), Units { disk: count })
+  error = virtual_tick - prices.charge(Demand { disk: weight * count })
+  expect 0 <= error * (if weight * count <= 1 << 20 { 500_000 } else { 700 }) < virtual_tick
+}
+
+test "rounding is coarser only past 2^20, and never by a part in 700" (
+  weight: Weight,
+  count: UnitCount,
+) {
+  expect_close_price(weight, count)
+}
+
+test "the greatest weights on the most units are off by less than a part in 700" {
+  for weight in 1_040_000..=1 << 20 { expect_close_price(weight, 1024) }
+}
+
 test "the largest demand can be charged" {
   expect even.charge(Demand { graphics: 1 << 56 }) == i128(1 << 56) * virtual_tick
 }

@@ -1,6 +1,6 @@
 // Compares the scheduler with a plain version, which keeps every item that it was ever given in one
 // list, and searches or adds up that list for each answer.
-import drfq { ClientId, Demand, Report, Resource, Scheduler, Ticket, Usage, Weights }
+import drfq { ClientId, Demand, Report, Resource, Scheduler, Ticket, Units, Usage, Weights }
 import random
 
 type Status = waiting | in_flight | completed
@@ -33,6 +33,7 @@ fn PlainClient.finish(self) -> i128 {
 
 type Plain {
   depth: Int,
+  units: Units,
   clients: List<PlainClient>,
   items: List<Item> = [],
   drained_at: i128 = 0,
@@ -40,11 +41,11 @@ type Plain {
   history: List<i128> = [],
 }
 
-fn weighted(weights: Weights, demand: Demand) -> List<i128> {
+fn weighted(weights: Weights, units: Units, demand: Demand) -> List<i128> {
   parts = [
-    (demand.processor, weights.processor),
-    (demand.disk, weights.disk),
-    (demand.graphics, weights.graphics),
+    (demand.processor, weights.processor * units.processor),
+    (demand.disk, weights.disk * units.disk),
+    (demand.graphics, weights.graphics * units.graphics),
   ]
 
   parts.map(((ticks, weight)) => i128(ticks) * (720_720 * 1_048_576 / weight))
@@ -52,11 +53,10 @@ fn weighted(weights: Weights, demand: Demand) -> List<i128> {
 
 fn largest(numbers: [i128]) -> i128 { numbers.max() else 0 }
 
-// A demand of no ticks costs what one does on the resource with the greatest weight.
-fn cost_of(weights: Weights, demand: Demand) -> i128 {
-  if demand != Demand {} { return largest(weighted(weights, demand)) }
-  greatest = max(weights.processor, max(weights.disk, weights.graphics))
-  largest(weighted(Weights.all(greatest), Demand { disk: 1 }))
+// A demand of no ticks costs what one does on the resource where a tick is cheapest.
+fn cost_of(weights: Weights, units: Units, demand: Demand) -> i128 {
+  if demand != Demand {} { return largest(weighted(weights, units, demand)) }
+  weighted(weights, units, Demand { processor: 1, disk: 1, graphics: 1 }).sorted()[0]
 }
 
 fn Plain.count(self, status: Status) -> Int { @items.count(item => item.status == status) }
@@ -86,7 +86,7 @@ fn Plain.admit(edit self, now: Int) -> Int? {
   @history.push(@virtual_time())
   item = @items[chosen]
   edit client = @clients[item.client]
-  client.charges.push(Charge { from: horizon, cost: cost_of(client.weights, item.demand) })
+  client.charges.push(Charge { from: horizon, cost: cost_of(client.weights, @units, item.demand) })
   @items[chosen] = Item {
     ..item,
     status: :in_flight,
@@ -102,7 +102,7 @@ fn Plain.complete(edit self, at: Int, actual: Demand) {
   item = @items[at]
   @items[at] = Item { ..item, demand: actual, status: :completed }
   edit client = @clients[item.client]
-  excess = cost_of(client.weights, actual) - client.charges[item.charge].cost
+  excess = cost_of(client.weights, @units, actual) - client.charges[item.charge].cost
   if excess > 0 {
     client.charges.push(Charge { cost: excess })
   } else {
@@ -123,7 +123,7 @@ fn Plain.report(self, client: Size) -> Report {
     graphics: admitted.sum(item => item.demand.graphics),
   }
 
-  costs = weighted(@clients[client].weights, used)
+  costs = weighted(@clients[client].weights, @units, used)
   Report {
     used: Usage { processor: used.processor, disk: used.disk, graphics: used.graphics },
     bottleneck: costs.find_where(cost => 0 < cost == largest(costs)).map(at => Resource.all[at]),
@@ -143,11 +143,12 @@ fn demand_of(ticks: [u8; 3]) -> Demand {
   Demand { processor: ticks[0], disk: ticks[1], graphics: ticks[2] }
 }
 
-fn compare(depth: Int, weights: [Weights], steps: [Step]) {
-  var scheduler = Scheduler<Int>.new(depth), ids = List<ClientId>()
+fn compare(depth: Int, units: Units, weights: [Weights], steps: [Step]) {
+  var scheduler = Scheduler<Int>.new(depth, units), ids = List<ClientId>()
   for each_weights in weights { ids.push(scheduler.add_client(each_weights)) }
   var plain = Plain {
     depth,
+    units,
     clients: weights.map(each_weights => PlainClient { weights: each_weights }),
   }
 
@@ -184,7 +185,16 @@ fn compare(depth: Int, weights: [Weights], steps: [Step]) {
 }
 
 test "it agrees with the plain version" (weights: [Weights; 3], depth: u8, steps: List<Step>) {
-  compare(depth % 4 + 1, weights, steps)
+  compare(depth % 4 + 1, Units {}, weights, steps)
+}
+
+test "it agrees with the plain version on several units" (
+  units: Units,
+  weights: [Weights; 3],
+  depth: u8,
+  steps: List<Step>,
+) {
+  compare(depth % 4 + 1, units, weights, steps)
 }
 
 // Generated lists are short, and seldom fill the heap or let a refund fall behind the horizon.
@@ -211,5 +221,5 @@ test "it agrees with the plain version over long runs" {
     })
   }
 
-  compare(depth, weights, steps)
+  compare(depth, each(Units {}, Units { processor: 16, disk: 2, graphics: 3 }), weights, steps)
 }
