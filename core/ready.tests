@@ -1,0 +1,19 @@
+type Step = push(u8) | pop
+
+test "entries come out lowest first, in whatever order they went in" (steps: List<Step>) {
+  var queue = ReadyQueue(), sorted = List<Ready>()
+  for step in steps {
+    match step {
+      :push(number) => {
+        entry = Ready { number, slot: 255 - number }
+        queue.push(entry)
+        sorted.push(entry)
+        sorted.sort_by(each => -each.number)
+      }
+      :pop => expect queue.pop() == sorted.pop()
+    }
+  }
+
+  while sorted.pop() is some(entry) { expect queue.pop() == entry }
+  expect queue.pop() is none
+}
