@@ -1,58 +1,115 @@
 // Takes a scheduler's items through the processor, the disk and the graphics engine in turn.
 //
-// Each resource works on one item at a time, in the order of admission. Call `start` when a
-// resource may have something to do, and `finish` when it's done. If your resources work on several
-// items at once, use the Scheduler directly.
+// A resource has one or more units, and each works on one item at a time. Call `start_unit` when a
+// unit may have something to do, and `finish_unit` when it's done. `start` and `finish` are the
+// same for unit 0.
 
 pub module
 
+import ./core/ready { Ready, ReadyQueue }
 import ./core/resources { Prices }
 import ./drfq {
-  ClientId, ClockWentBack, Demand, Depth, Report, Resource, Scheduler, Ticket, Ticks, Time, Weights,
+  ClientId, ClockWentBack, Demand, Depth, Report, Resource, Scheduler, Ticket, Ticks, Time, Units,
+  Weights,
 }
 
 // An item that has been through all three resources.
 pub data Completed<T: Owned> { client: ClientId, item: T, actual: Demand, waited: Time }
 
-// `finish` was called for a resource that had no item, and changed nothing.
+// `finish` was called when unit 0 had no item, and changed nothing.
 pub data NotRunning { resource: Resource }
 
 NotRunning is Shown {
   fn text(self) -> Text { "nothing is running on the {@resource.name} resource" }
 }
 
-internal data Flight<T: Owned> { item: T, ticket: Ticket, actual: Demand = Demand {} }
+// `finish_unit` was called for a unit that had no item, and changed nothing.
+pub data IdleUnit { resource: Resource, unit: Int }
 
-// A stage is done with the first `passed` flights, and is working on the next if it's busy.
-internal data Stage { passed: Size = 0, is_busy: Bool = false }
+IdleUnit is Shown {
+  fn text(self) -> Text { "nothing is running on {@resource.name} unit {@unit}" }
+}
 
-// Items stay where they are in `flights`, oldest first, and only the stages' counts move.
+// A call named a unit that doesn't exist, and changed nothing.
+pub data UnknownUnit { resource: Resource, unit: Int }
+
+UnknownUnit is Shown {
+  fn text(self) -> Text { "there's no {@resource.name} unit {@unit}" }
+}
+
+// An item is on a unit of a resource or, with no unit, is ready for that resource.
+internal data Place { resource: Resource, unit: Size? = none }
+
+// `number` counts admissions.
+internal data Flight<T: Owned> {
+  item: T,
+  ticket: Ticket,
+  number: Int,
+  actual: Demand = Demand {},
+  place: ProofOnly<Place>,
+}
+
+// `running` has the slot of each unit's item. The processor's items come from the scheduler, so its
+// `ready` stays empty.
+type Stage { running: List<Size?>, ready: ReadyQueue = ReadyQueue() }
+
+// An item keeps one slot in `flights` until it completes, and the stages refer to it by that.
 pub type Pipeline<T: Owned> {
   pub readonly scheduler: Scheduler<T>,
-  internal readonly flights: Deque<Flight<T>>,
-  internal readonly stages: [Stage; 3],
+  internal readonly flights: List<Flight<T>?> = [],
+  internal readonly admitted: Int = 0,
+  vacant: List<Size> = [],
+  stages: [Stage; 3],
 }
-  // An item reaches a resource only when the one before is done with it, and leaves after the last.
-  claim @stages[0].begun() == @flights.size and @flights.size == @scheduler.in_flight
-  claim @stages[1].begun() <= @stages[0].passed and @stages[2].begun() <= @stages[1].passed
-  claim @stages[2].passed == 0
-  // It has no ticks yet from the resources that are still to finish it.
-  claim every at, flight in @flights.items() {
-    (at < @stages[0].passed or flight.actual.processor == 0)
-      and (at < @stages[1].passed or flight.actual.disk == 0)
-      and flight.actual.graphics == 0
+  claim every resource: Resource { @running(resource).size == @scheduler.units.of(resource) }
+  claim @flights.count(slot => slot is not none) == @scheduler.in_flight
+  // Each item is in exactly one place, and the units and queues hold nothing else.
+  claim every resource: Resource {
+    every unit, held in @running(resource) {
+      if held is some(slot) {
+        @flight(slot) is some(flight) and flight.place == Place { resource, unit }
+      }
+    }
+  }
+  claim every slot, held in @flights {
+    if held is some(flight) and flight.place.unit is some(unit) {
+      unit < @running(flight.place.resource).size and @running(flight.place.resource)[unit] == slot
+    }
+  }
+  claim every resource: Resource {
+    every entry: Ready {
+      @stages[Int(resource)].ready.count(entry) == Int(
+        @flight(entry.slot) is some(flight)
+          and flight.is_ready_for(resource)
+          and flight.number == entry.number
+      )
+    }
+  }
+  claim every held in @flights {
+    if held is some(flight) { flight.is_on_course() and flight.number < @admitted }
+  }
+  // A new item never takes another's slot.
+  claim every slot in @vacant { slot < @flights.size and @flights[slot] is none }
+  claim every later in 0..@vacant.size {
+    every earlier in 0..later { @vacant[earlier] != @vacant[later] }
   }
 
-// `depth` is the most items that may be at the resources or between them.
-pub fn Pipeline.new(depth: Depth) -> Pipeline<T> {
-  claim identical(result.scheduler, Scheduler<T>.new(depth)) and result.flights.size == 0
+// `depth` is the most items that may be at the resources or between them, however many units are
+// free.
+pub fn Pipeline.new(depth: Depth, units: Units = Units {}) -> Pipeline<T> {
+  claim identical(result.scheduler, Scheduler<T>.new(depth, units)) and result.flights.size == 0
+  claim result.admitted == 0
 
-  Pipeline { scheduler: Scheduler(depth), flights: Deque(), stages: [Stage {}; 3] }
+  stages = [Stage(units.processor), Stage(units.disk), Stage(units.graphics)]
+  Pipeline { scheduler: Scheduler(depth, units), stages }
 }
+
+fn Stage.new(units: Size) -> Stage { Stage { running: List.filled(units, none) } }
 
 pub fn Pipeline.add_client(edit self, weights: Weights = Weights {}) -> ClientId {
   claim identical(self, Pipeline { ..old self, scheduler: @scheduler })
-  claim not (old @scheduler).has(result) and @scheduler.account(result).prices == Prices(weights)
+  claim not (old @scheduler).has(result)
+  claim @scheduler.account(result).prices == Prices(weights, @scheduler.units)
 
   @scheduler.add_client(weights)
 }
@@ -72,122 +129,215 @@ pub fn Pipeline.submit(edit self, id: ClientId, take item: T, estimate: Demand, 
 
 pub fn Pipeline.report(self, id: ClientId) -> Report { @scheduler.report(id) }
 
-// Returns the item that a resource should begin, or none if it's busy or nothing is ready for it.
-// An item is admitted only when the processor can begin it, so that the choice is made as late as
+// Returns the item that a unit should begin, or none if it's busy or nothing is ready for it. An
+// item is admitted only when a processor can begin it, so that the choice is made as late as
 // possible. That's the only time that `now` is read.
-pub fn Pipeline.start(edit self, resource: Resource, now: Time) -> edit T? fails ClockWentBack {
-  at = try @begin(resource, now)
-  @flights[at].item
+pub fn Pipeline.start_unit(edit self, resource: Resource, unit: Int, now: Time) -> edit T?
+    fails ClockWentBack | UnknownUnit {
+  slot = try @begin(resource, @known_unit(resource, unit), now)
+  (try @flights[slot]).item
 }
 
-// Returns the position in `flights` of the item that the resource begins.
-fn Pipeline.begin(edit self, resource: Resource, now: Time) -> Size? fails ClockWentBack {
-  // A free resource never stands idle beside an item that's ready for it.
-  claim if succeeds { (result is not none) == (old self).can_start(resource) }
+// Starts unit 0, which always exists.
+pub fn Pipeline.start(edit self, resource: Resource, now: Time) -> edit T? fails ClockWentBack {
+  slot = try @begin(resource, 0, now)
+  (try @flights[slot]).item
+}
+
+// Records the ticks that a unit's item consumed there, and passes the item on. After the graphics
+// engine, it corrects the item's estimate and returns it.
+pub fn Pipeline.finish_unit(edit self, resource: Resource, unit: Int, ticks: Ticks) -> Completed<T>?
+    fails IdleUnit | UnknownUnit {
+  claim (fails UnknownUnit) == not (0 <= unit < @scheduler.units.of(resource))
+  claim succeeds == ((old self).running(resource).get(unit) is some(held) and held is not none)
+  claim if fails { identical(self, old self) }
+
+  known = @known_unit(resource, unit)
+  if @running(resource)[known] is none { fail IdleUnit { resource, unit } }
+  @end(resource, known, ticks)
+}
+
+// Finishes unit 0, which always exists.
+pub fn Pipeline.finish(edit self, resource: Resource, ticks: Ticks) -> Completed<T>?
+    fails NotRunning {
+  claim fails == ((old self).running(resource)[0] is none)
+  claim if fails { identical(self, old self) }
+
+  if @running(resource)[0] is none { fail NotRunning { resource } }
+  @end(resource, 0, ticks)
+}
+
+fn Pipeline.known_unit(self, resource: Resource, unit: Int) -> Size fails UnknownUnit {
+  if not (0 <= unit < @running(resource).size) { fail UnknownUnit { resource, unit } }
+  unit
+}
+
+// The slot of each unit's item.
+internal fn Pipeline.running(self, resource: Resource) -> [Size?] { @stages[Int(resource)].running }
+
+// Returns the slot of the item that the unit begins.
+fn Pipeline.begin(edit self, resource: Resource, unit: Size, now: Time) -> Size?
+    fails ClockWentBack {
+  proved require unit < @running(resource).size
+
+  // A busy unit gets nothing, and a free one never stands idle beside an item that's ready for it.
+  claim if succeeds { (result is not none) == (old self).can_start(resource, unit) }
   claim if fails { resource == :processor and identical(self, old self) }
 
-  // It begins the oldest item that it hasn't had, and no other resource is disturbed.
-  claim if succeeds and result is some(position) {
-    @stages[Int(resource)].is_busy and position == @stages[Int(resource)].passed
+  // No other unit or item is disturbed.
+  claim if succeeds and result is some(slot) {
+    @changes_only(old self, resource, unit, slot) and @running(resource)[unit] == slot
   } else {
-    @stages == old @stages
+    identical(self, Pipeline { ..old self, scheduler: @scheduler })
   }
 
-  claim every at, stage in @stages {
-    stage.passed == (old @stages)[at].passed and (at == Int(resource) or stage == (old @stages)[at])
+  // What a processor begins is the oldest item of its client's, and its wait ends now.
+  claim if succeeds and resource == :processor and result is some(slot) {
+    (old self).flight(slot) is none
+      and @flight(slot) is some(flight)
+      and flight.number == old @admitted
+      and flight.is_admitted_from(old @scheduler, now)
   }
 
-  claim identical(@flights.items()[..old @flights.size], (old @flights).items())
-
-  // What the processor begins is the oldest item of its client's, and its wait ends now.
-  claim if succeeds and resource == :processor and result is some(position) {
-    flight = @flights[position]
-    oldest = (old @scheduler).queue(flight.ticket.client)[0]
-    identical(flight.item, oldest.item) and flight.ticket.waited == now - oldest.submitted_at
+  // Any other unit begins the ready item that was admitted earliest.
+  claim if succeeds and resource != :processor and result is some(slot) {
+    (old self).flight(slot) is some(flight)
+      and flight.is_ready_for(resource)
+      and identical(
+        @flight(slot),
+        some(Flight { ..flight, place: proof_only(Place { resource, unit }) }),
+      )
+      and every held in old @flights {
+        if held is some(other) and other.is_ready_for(resource) { flight.number <= other.number }
+      }
   }
 
-  at = Int(resource)
-  if @stages[at].is_busy { return none }
-  if resource == :processor {
-    (item, ticket) = try @scheduler.admit(now)
-    @flights.push_back(Flight { item, ticket })
-  } else if @stages[at].passed == @stages[at - 1].passed {
+  if @running(resource)[unit] is not none { return none }
+  if resource == :processor { return @admit(unit, now) }
+
+  edit stage = @stages[Int(resource)]
+  Ready { slot, .. } = try stage.ready.pop()
+  stage.running[unit] = slot
+  edit flight = @flights[slot] else panic("a ready item is in flight")
+  flight.place = proof_only(Place { resource, unit })
+  slot
+}
+
+// Admits the scheduler's next item to a free processor, and returns its slot.
+fn Pipeline.admit(edit self, unit: Size, now: Time) -> Size? fails ClockWentBack {
+  proved require unit < @running(:processor).size and @running(:processor)[unit] is none
+
+  (item, ticket) = try @scheduler.admit(now)
+  spec place = Place { resource: :processor, unit }
+  slot = @vacant.pop() else @flights.size
+  if slot == @flights.size { @flights.push(none) }
+  @flights[slot] = Flight { item, ticket, number: @admitted, place: proof_only(place) }
+  @admitted += 1
+  @stages[Int(Resource.processor)].running[unit] = slot
+  slot
+}
+
+// Takes the item off a busy unit.
+fn Pipeline.end(edit self, resource: Resource, unit: Size, ticks: Ticks) -> Completed<T>? {
+  proved require unit < @running(resource).size and @running(resource)[unit] is not none
+
+  spec at = (old self).running(resource)[unit] else 0
+
+  claim @changes_only(old self, resource, unit, at) and @running(resource)[unit] is none
+
+  // The ticks go to the unit's item, which is then ready for its next resource or else comes out.
+  claim (old self).flight(at) is some(before) and {
+    actual = with_ticks(before.actual, resource, ticks)
+    if Resource.all.get(Int(resource) + 1) is some(next) {
+      result is none
+        and identical(
+          @flight(at),
+          some(Flight { ..before, actual, place: proof_only(Place { resource: next }) }),
+        )
+        and identical(@scheduler, old @scheduler)
+    } else {
+      @flight(at) is none
+        and result is some(completed)
+        and identical(completed.item, before.item)
+        and completed.client == before.ticket.client
+        and completed.waited == before.ticket.waited
+        and completed.actual == actual
+    }
+  }
+
+  slot = @stages[Int(resource)].running[unit].take() else panic("the unit is busy")
+  edit flight = @flights[slot] else panic("a running item is in flight")
+  flight.actual = with_ticks(flight.actual, resource, ticks)
+  if Resource.all.get(Int(resource) + 1) is some(next) {
+    flight.place = proof_only(Place { resource: next })
+    @stages[Int(next)].ready.push(Ready { number: flight.number, slot })
     return none
   }
 
-  @stages[at].is_busy = true
-  @stages[at].passed
+  @vacant.push(slot)
+  complete(edit @scheduler, @flights[slot].take() else panic("a running item is in flight"))
 }
 
-// Records the ticks that a resource's item consumed there, and passes the item on. After the
-// graphics engine, it corrects the item's estimate and returns it.
-pub fn Pipeline.finish(edit self, resource: Resource, ticks: Ticks) -> Completed<T>?
-    fails NotRunning {
-  spec before = (old @stages)[Int(resource)]
-
-  claim fails == not before.is_busy
-  claim if fails { identical(self, old self) }
-  claim not @stages[Int(resource)].is_busy
-
-  // The ticks go to the item that the resource was running, and to no other.
-  claim if succeeds and resource != :graphics {
-    flight = (old @flights)[before.passed]
-    actual = if resource == :processor {
-      Demand { ..flight.actual, processor: ticks }
-    } else {
-      Demand { ..flight.actual, disk: ticks }
-    }
-
-    identical(
-      @flights.items(),
-      (old @flights).items().with_item_at(before.passed, Flight { ..flight, actual }),
-    ) and identical(@scheduler, old @scheduler)
-  }
-
-  // Each item comes out as it's finished by the graphics engine, with the ticks that it was given.
-  claim if succeeds { (result is not none) == (resource == :graphics) }
-  claim if succeeds and result is some(completed) {
-    oldest = (old @flights)[0]
-    identical(completed.item, oldest.item)
-      and completed.client == oldest.ticket.client
-      and completed.waited == oldest.ticket.waited
-      and completed.actual == Demand { ..oldest.actual, graphics: ticks }
-      and identical(@flights.items(), (old @flights).items()[1..])
-  }
-
-  edit stage = @stages[Int(resource)]
-  if not stage.is_busy { fail NotRunning { resource } }
-  edit actual = @flights[stage.passed].actual
+fn with_ticks(demand: Demand, resource: Resource, ticks: Ticks) -> Demand {
   match resource {
-    :processor => actual.processor = ticks
-    :disk => actual.disk = ticks
-    :graphics => actual.graphics = ticks
+    :processor => Demand { ..demand, processor: ticks }
+    :disk => Demand { ..demand, disk: ticks }
+    :graphics => Demand { ..demand, graphics: ticks }
   }
-
-  stage.is_busy = false
-  stage.passed += 1
-  if resource != :graphics { return none }
-
-  oldest = @flights.pop_front() else panic("a busy stage has an item")
-  for edit each_stage in @stages { each_stage.passed -= 1 }
-  complete(edit @scheduler, oldest)
 }
 
 fn complete<T: Owned>(edit scheduler: Scheduler<T>, take flight: Flight<T>) -> Completed<T> {
-  Flight { item, ticket, actual } = take flight
+  Flight { item, ticket, actual, .. } = take flight
   completed = Completed { client: ticket.client, item, actual, waited: ticket.waited }
   scheduler.complete(ticket, actual)
   completed
 }
 
-internal spec fn Stage.begun(self) -> Int { @passed + Int(@is_busy) }
+// The claims above are written in these terms.
 
-spec fn Pipeline.can_start(self, resource: Resource) -> Bool {
-  stage = @stages[Int(resource)]
-  not stage.is_busy
+internal spec fn Pipeline.flight(self, slot: Int) -> Flight<T>? {
+  if 0 <= slot < @flights.size { @flights[slot] } else { none }
+}
+
+internal spec fn Flight.is_ready_for(self, resource: Resource) -> Bool {
+  @place == Place { resource }
+}
+
+// It doesn't queue for the processor, and has no ticks yet from a resource that hasn't finished it.
+spec fn Flight.is_on_course(self) -> Bool {
+  not @is_ready_for(:processor) and every resource: Resource {
+    Int(resource) < Int(@place.resource) or @actual.of(resource) == 0
+  }
+}
+
+spec fn Flight.is_admitted_from(self, scheduler: Scheduler<T>, now: Time) -> Bool {
+  oldest = scheduler.queue(@ticket.client)[0]
+  identical(@item, oldest.item) and @ticket.waited == now - oldest.submitted_at
+}
+
+spec fn Pipeline.can_start(self, resource: Resource, unit: Size) -> Bool {
+  @running(resource)[unit] is none
     and if resource == :processor {
-      @scheduler.waiting > 0 and @flights.size < @scheduler.depth
+      @scheduler.waiting > 0 and @scheduler.in_flight < @scheduler.depth
     } else {
-      stage.passed < @stages[Int(resource) - 1].passed
+      any held in @flights { held is some(flight) and flight.is_ready_for(resource) }
+    }
+}
+
+// Every other unit and slot is as it was.
+spec fn Pipeline.changes_only(
+  self,
+  before: Pipeline<T>,
+  resource: Resource,
+  unit: Size,
+  slot: Size,
+) -> Bool {
+  (every other: Resource {
+    @running(other).size == before.running(other).size and every at, held in @running(other) {
+      (other == resource and at == unit) or held == before.running(other)[at]
+    }
+  })
+    and every other: Size {
+      other == slot or identical(@flight(other), before.flight(other))
     }
 }

@@ -53,6 +53,47 @@ test "a resource that has no item can't finish" {
   expect "{NotRunning { resource: :disk }}" == "nothing is running on the disk resource"
 }
 
+test "each unit has its own item, and a free one takes the earliest that's ready" {
+  var pipeline = Pipeline<Text>.new(3, Units { processor: 4, disk: 2 })
+  ann = pipeline.add_client()
+  for item in ["a", "b", "c", "d"] { pipeline.submit(ann, item, Demand {}, 0) }
+  expect pipeline.start(:processor, 0) == "a"
+  expect pipeline.start_unit(:processor, 0, 0) is none
+  expect pipeline.start_unit(:processor, 3, 0) == "b"
+  expect pipeline.start_unit(:processor, 1, 0) == "c"
+
+  // The depth leaves this one idle.
+  expect pipeline.start_unit(:processor, 2, 0) is none
+
+  _ = pipeline.finish_unit(:processor, 1, 5)
+  _ = pipeline.finish_unit(:processor, 3, 9)
+  expect pipeline.start_unit(:disk, 1, 9) == "b"
+  expect pipeline.start(:disk, 9) == "c"
+  _ = pipeline.finish(:disk, 1)
+  expect pipeline.start(:graphics, 10) == "c"
+  expect pipeline.finish(:graphics, 2)?.actual == Demand { processor: 5, disk: 1, graphics: 2 }
+}
+
+test "a unit that doesn't exist is refused, and the clock isn't read" {
+  var pipeline = Pipeline<Text>.new(1, Units { processor: 2 })
+  pipeline.submit(pipeline.add_client(), "a", Demand {}, 0)
+  unit = each(Int.min_value(), -1, 2, Int.max_value())
+  expect pipeline.start_unit(:processor, unit, 99) fails UnknownUnit { resource: :processor, .. }
+  expect pipeline.finish_unit(:processor, unit, 1) fails UnknownUnit { resource: :processor, .. }
+  expect pipeline.start_unit(:processor, 1, 0) == "a"
+  expect "{UnknownUnit { resource: :disk, unit: 2 }}" == "there's no disk unit 2"
+}
+
+test "a unit can't finish another's item" {
+  var pipeline = Pipeline<Text>.new(1, Units { processor: 3 })
+  pipeline.submit(pipeline.add_client(), "a", Demand {}, 0)
+  expect pipeline.start_unit(:processor, 1, 0) == "a"
+  expect pipeline.finish_unit(:processor, 2, 1) fails IdleUnit { resource: :processor, unit: 2 }
+  expect pipeline.finish(:processor, 1) fails NotRunning { resource: :processor }
+  expect pipeline.finish_unit(:processor, 1, 1) is none
+  expect "{IdleUnit { resource: :disk, unit: 1 }}" == "nothing is running on disk unit 1"
+}
+
 type Step = start(Resource) | finish(Resource, u8)
 
 // What the test has seen of one resource. An item is its client's index and its own number.

@@ -10,7 +10,7 @@ import ./core/resources { Prices }
 import ./drfq {
   ClientId, Demand, Depth, Resource, Scheduler, Ticket, Time, Ticks, Units, VirtualTime, Weights,
 }
-import ./pipeline { Flight, Pipeline }
+import ./pipeline { Flight, Pipeline, UnknownUnit }
 
 pub type Run {
   scheduler: Scheduler<Int>,
@@ -211,13 +211,13 @@ spec fn is_longest(wait: Int, admitted: [Admission]) -> Bool {
 }
 
 // A PipelineRun is the same for a Pipeline. Each item is just its client's id, and the caller knows
-// only what `start` told it to run.
+// only what `start_unit` told it to run.
 pub type PipelineRun {
   pipeline: Pipeline<ClientId>,
   watched: ClientId,
-  running: [ClientId?; 3] = [none; 3],
+  running: [List<ClientId?>; 3],
 
-  // The ticks that were given to `finish` for the watched client's items.
+  // The ticks that were given to `finish_unit` for the watched client's items.
   consumed: List<(Resource, Ticks)> = [],
 }
   claim @pipeline.scheduler.has(@watched)
@@ -225,22 +225,33 @@ pub type PipelineRun {
   // For each item in flight, recorded use has the estimate in place of the ticks consumed so far.
   claim every resource: Resource {
     @pipeline.scheduler.account(@watched).used.of(resource)
-      == ticks_of(@consumed, resource) + uncorrected(@pipeline.flights.items(), @watched, resource)
+      == ticks_of(@consumed, resource) + uncorrected(@pipeline.flights, @watched, resource)
   }
   claim @pipeline.scheduler.tally(@watched).in_flight
-    == @pipeline.flights.items().count(flight => flight.ticket.client == @watched)
+    == @pipeline.flights.count(held => held?.ticket.client == @watched)
   claim knows_owners(@pipeline, @running)
 
-pub fn PipelineRun.new(depth: Depth, others: [Weights], weights: Weights) -> PipelineRun {
-  var pipeline = Pipeline<ClientId>.new(depth)
+pub fn PipelineRun.new(
+  depth: Depth,
+  units: Units,
+  others: [Weights],
+  weights: Weights,
+) -> PipelineRun {
+  var pipeline = Pipeline<ClientId>.new(depth, units)
+  running: [List<ClientId?>; 3] = [
+    List.filled(units.processor, none),
+    List.filled(units.disk, none),
+    List.filled(units.graphics, none),
+  ]
+
   for each_weights in others {
-    invariant knows_owners(pipeline, [none; 3]) and pipeline.flights.size == 0
+    invariant knows_owners(pipeline, running) and pipeline.flights.size == 0
 
     _ = pipeline.add_client(each_weights)
   }
 
   watched = pipeline.add_client(weights)
-  PipelineRun { pipeline, watched }
+  PipelineRun { pipeline, watched, running }
 }
 
 pub fn PipelineRun.add_client(edit self, weights: Weights) -> ClientId {
@@ -251,23 +262,21 @@ pub fn PipelineRun.submit(edit self, id: ClientId, estimate: Demand, now: Time) 
   @pipeline.submit(id, id, estimate, now)
 }
 
-pub fn PipelineRun.start(edit self, resource: Resource, now: Time) {
-  if @pipeline.start(resource, now) is some(owner) { @running[Int(resource)] = owner }
+pub fn PipelineRun.start(edit self, resource: Resource, unit: Int, now: Time) {
+  claim (fails UnknownUnit) == not (0 <= unit < @pipeline.scheduler.units.of(resource))
+  claim if fails { identical(self, old self) }
+
+  if @pipeline.start_unit(resource, unit, now) is some(owner) {
+    @running[Int(resource)][unit] = owner
+  }
 }
 
-pub fn PipelineRun.finish(edit self, resource: Resource, ticks: Ticks) {
-  claim fails == ((old @running)[Int(resource)] is none)
+pub fn PipelineRun.finish(edit self, resource: Resource, unit: Int, ticks: Ticks) {
+  claim succeeds == ((old @running)[Int(resource)].get(unit) is some(held) and held is not none)
 
-  _ = @pipeline.finish(resource, ticks)
-  spec after = @pipeline.flights.items()
-  prove every other: Resource {
-    spent = if other == resource and @running[Int(resource)] == @watched { ticks } else { 0 }
-    @pipeline.scheduler.account(@watched).used.of(other) - uncorrected(after, @watched, other)
-      == ticks_of(@consumed, other) + spent
-  }
-
-  if @running[Int(resource)] == @watched { @consumed.push((resource, ticks)) }
-  @running[Int(resource)] = none
+  _ = @pipeline.finish_unit(resource, unit, ticks)
+  if @running[Int(resource)][unit] == @watched { @consumed.push((resource, ticks)) }
+  @running[Int(resource)][unit] = none
 }
 
 pub proof fn pipeline_use_is_exact_after_corrections(run: PipelineRun, resource: Resource) {
@@ -280,8 +289,8 @@ spec fn ticks_of(consumed: [(Resource, Ticks)], resource: Resource) -> Int {
   consumed.sum(((used, ticks)) => if used == resource { ticks } else { 0 })
 }
 
-spec fn uncorrected(flights: [Flight<ClientId>], id: ClientId, resource: Resource) -> Int {
-  flights.sum(flight => if flight.ticket.client == id {
+spec fn uncorrected(flights: [Flight<ClientId>?], id: ClientId, resource: Resource) -> Int {
+  flights.sum(held => if held is some(flight) and flight.ticket.client == id {
     flight.ticket.estimate.of(resource) - flight.actual.of(resource)
   } else {
     0
@@ -289,15 +298,18 @@ spec fn uncorrected(flights: [Flight<ClientId>], id: ClientId, resource: Resourc
 }
 
 // Each item is with its own client, and the caller knows whose is running.
-spec fn knows_owners(pipeline: Pipeline<ClientId>, running: [ClientId?]) -> Bool {
+spec fn knows_owners(pipeline: Pipeline<ClientId>, running: [List<ClientId?>]) -> Bool {
   scheduler = pipeline.scheduler
-  flights = pipeline.flights.items()
   (every id: ClientId {
     not scheduler.has(id) or every waiting in scheduler.queue(id) { waiting.item == id }
   })
-    and (every flight in flights { flight.item == flight.ticket.client })
+    and (every held in pipeline.flights { held?.item == held?.ticket.client })
     and running.size == 3
-    and every at, stage in pipeline.stages {
-      running[at] == if stage.is_busy { some(flights[stage.passed].item) } else { none }
+    and every resource: Resource {
+      running[Int(resource)].size == pipeline.running(resource).size
+        and every unit, held in pipeline.running(resource) {
+          running[Int(resource)][unit]
+            == if held is some(slot) { pipeline.flight(slot)?.item } else { none }
+        }
     }
 }

@@ -35,6 +35,14 @@ pub type UnitCount = Int where 1 <= it <= 1024
 // How many processors, disks and graphics engines a server has.
 pub data Units { processor: UnitCount = 1, disk: UnitCount = 1, graphics: UnitCount = 1 }
 
+pub fn Units.of(self, resource: Resource) -> UnitCount {
+  match resource {
+    :processor => @processor
+    :disk => @disk
+    :graphics => @graphics
+  }
+}
+
 // It's wide enough to count 2^87 ticks, so a clock never has to wrap or be reset.
 pub type VirtualTime = i128
 
