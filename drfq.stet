@@ -8,7 +8,7 @@ pub module
 import ./core/account { Account }
 import ./core/clock { Charge }
 import ./core/lineup { Entry, Lineup }
-import ./core/resources
+import ./core/resources { Skips }
 
 pub type Resource = resources.Resource
 pub type Ticks = resources.Ticks
@@ -47,6 +47,9 @@ pub unique type Ticket {
   pub readonly virtual_start: VirtualTime,
   pub readonly waited: Time,
 
+  // The scheduler only carries these, for a Pipeline.
+  internal readonly skips: Skips,
+
   // Which of its client's charges it is.
   internal readonly charge: Size,
 
@@ -73,7 +76,13 @@ pub data Report {
   completed: Int,
 }
 
-internal data Waiting<T: Owned> { item: T, estimate: Demand, number: Int, submitted_at: Time }
+internal data Waiting<T: Owned> {
+  item: T,
+  estimate: Demand,
+  skips: Skips,
+  number: Int,
+  submitted_at: Time,
+}
 
 type Client<T: Owned> {
   account: Account,
@@ -170,6 +179,19 @@ pub fn Scheduler.submit(edit self, id: ClientId, take item: T, estimate: Demand,
     fails ClockWentBack {
   require id.index < @clients.size
 
+  @enqueue(id, item, estimate, Skips {}, now)
+}
+
+internal fn Scheduler.enqueue(
+  edit self,
+  id: ClientId,
+  take item: T,
+  estimate: Demand,
+  skips: Skips,
+  now: Time,
+) fails ClockWentBack {
+  require id.index < @clients.size
+
   claim fails == (now < old @time)
   claim if fails { identical(self, old self) }
   claim @keeps_others(old self, id) and @clocks() == (old self).clocks()
@@ -178,7 +200,7 @@ pub fn Scheduler.submit(edit self, id: ClientId, take item: T, estimate: Demand,
   claim @in_flight == old @in_flight and @tally(id) == (old self).tally(id)
   claim @time == max(old @time, now)
   claim if succeeds {
-    added = Waiting { item: old item, estimate, number: old @next_number, submitted_at: now }
+    added = Waiting { item: old item, estimate, skips, number: old @next_number, submitted_at: now }
     identical(@queue(id), (old self).queue(id) + [added])
   }
 
@@ -202,7 +224,7 @@ pub fn Scheduler.submit(edit self, id: ClientId, take item: T, estimate: Demand,
     @lineup.insert(Entry { start: client.account.clock.start, number, client: id.index })
   }
 
-  client.queue.push_back(Waiting { item, estimate, number, submitted_at: now })
+  client.queue.push_back(Waiting { item, estimate, skips, number, submitted_at: now })
   @next_number += 1
   @waiting += 1
 }
@@ -244,6 +266,7 @@ pub fn Scheduler.admit(edit self, now: Time) -> (T, Ticket)? fails ClockWentBack
     identical(item, oldest.item)
       and identical(@queue(id), (old self).queue(id)[1..])
       and ticket.estimate == oldest.estimate
+      and ticket.skips == oldest.skips
       and ticket.waited == now - oldest.submitted_at
       and @account(id).is_charged((old self).account(id), ticket.charge, ticket.estimate, @horizon)
       and @virtual_time == max(old @virtual_time, ticket.virtual_start)
@@ -283,7 +306,7 @@ pub fn Scheduler.admit(edit self, now: Time) -> (T, Ticket)? fails ClockWentBack
   first = try @lineup.first()
   @count_admission()
   edit client = @clients[first.client]
-  Waiting { item, estimate, submitted_at, .. } =
+  Waiting { item, estimate, skips, submitted_at, .. } =
     client.queue.pop_front() else panic("an entry has an item")
   charge = client.account.charge(estimate, @horizon)
   client.in_flight += 1
@@ -300,10 +323,8 @@ pub fn Scheduler.admit(edit self, now: Time) -> (T, Ticket)? fails ClockWentBack
   @waiting -= 1
   @in_flight += 1
   id = ClientId { index: first.client }
-  (
-    item,
-    Ticket { client: id, estimate, virtual_start: first.start, waited, horizon: @horizon, charge },
-  )
+  virtual_start = first.start
+  (item, Ticket { client: id, estimate, virtual_start, waited, skips, horizon: @horizon, charge })
 }
 
 // Corrects an item's estimate to the ticks that it consumed. Items may complete in any order.

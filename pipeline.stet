@@ -13,7 +13,9 @@ import ./drfq {
   Weights,
 }
 
-// An item that has been through all three resources.
+pub type Skips = resources.Skips
+
+// An item that has been through all the resources that it visits.
 pub data Completed<T: Owned> { client: ClientId, item: T, actual: Demand, waited: Time }
 
 // `finish` was called when unit 0 had no item, and changed nothing.
@@ -114,17 +116,25 @@ pub fn Pipeline.add_client(edit self, weights: Weights = Weights {}) -> ClientId
   @scheduler.add_client(weights)
 }
 
-pub fn Pipeline.submit(edit self, id: ClientId, take item: T, estimate: Demand, now: Time)
-    fails ClockWentBack {
+// An item visits every resource that isn't in `skips`, even one that it's estimated not to need.
+pub fn Pipeline.submit(
+  edit self,
+  id: ClientId,
+  take item: T,
+  estimate: Demand,
+  now: Time,
+  skips: Skips = Skips {},
+) fails ClockWentBack {
   claim identical(self, Pipeline { ..old self, scheduler: @scheduler })
   claim if succeeds {
     @scheduler.queue(id).last() is some(added)
       and identical(added.item, old item)
       and added.estimate == estimate
+      and added.skips == skips
       and added.submitted_at == now
   }
 
-  @scheduler.submit(id, item, estimate, now)
+  @scheduler.enqueue(id, item, estimate, skips, now)
 }
 
 pub fn Pipeline.report(self, id: ClientId) -> Report { @scheduler.report(id) }
@@ -144,8 +154,8 @@ pub fn Pipeline.start(edit self, resource: Resource, now: Time) -> edit T? fails
   (try @flights[slot]).item
 }
 
-// Records the ticks that a unit's item consumed there, and passes the item on. After the graphics
-// engine, it corrects the item's estimate and returns it.
+// Records the ticks that a unit's item consumed there, and passes the item on. After the last
+// resource that the item visits, it corrects the item's estimate and returns it.
 pub fn Pipeline.finish_unit(edit self, resource: Resource, unit: Int, ticks: Ticks) -> Completed<T>?
     fails IdleUnit | UnknownUnit {
   claim (fails UnknownUnit) == not (0 <= unit < @scheduler.units.of(resource))
@@ -248,7 +258,7 @@ fn Pipeline.end(edit self, resource: Resource, unit: Size, ticks: Ticks) -> Comp
   // The ticks go to the unit's item, which is then ready for its next resource or else comes out.
   claim (old self).flight(at) is some(before) and {
     actual = with_ticks(before.actual, resource, ticks)
-    if Resource.all.get(Int(resource) + 1) is some(next) {
+    if next_visit(before.ticket.skips, resource) is some(next) {
       result is none
         and identical(
           @flight(at),
@@ -268,7 +278,7 @@ fn Pipeline.end(edit self, resource: Resource, unit: Size, ticks: Ticks) -> Comp
   slot = @stages[Int(resource)].running[unit].take() else panic("the unit is busy")
   edit flight = @flights[slot] else panic("a running item is in flight")
   flight.actual = with_ticks(flight.actual, resource, ticks)
-  if Resource.all.get(Int(resource) + 1) is some(next) {
+  if next_visit(flight.ticket.skips, resource) is some(next) {
     flight.place = proof_only(Place { resource: next })
     @stages[Int(next)].ready.push(Ready { number: flight.number, slot })
     return none
@@ -276,6 +286,19 @@ fn Pipeline.end(edit self, resource: Resource, unit: Size, ticks: Ticks) -> Comp
 
   @vacant.push(slot)
   complete(edit @scheduler, @flights[slot].take() else panic("a running item is in flight"))
+}
+
+fn next_visit(skips: Skips, after: Resource) -> Resource? {
+  // It's the first later resource that isn't skipped.
+  claim if result is some(next) { Int(next) > Int(after) and not skips.has(next) }
+  claim every later: Resource {
+    Int(later) <= Int(after)
+      or skips.has(later)
+      or (result is some(next) and Int(next) <= Int(later))
+  }
+
+  if after == :processor and not skips.disk { return :disk }
+  if after != :graphics and not skips.graphics { :graphics } else { none }
 }
 
 fn with_ticks(demand: Demand, resource: Resource, ticks: Ticks) -> Demand {
@@ -303,16 +326,22 @@ internal spec fn Flight.is_ready_for(self, resource: Resource) -> Bool {
   @place == Place { resource }
 }
 
-// It doesn't queue for the processor, and has no ticks yet from a resource that hasn't finished it.
+// It doesn't queue for the processor, and is never at a resource that it skips. It has ticks only
+// from those that have finished it.
 spec fn Flight.is_on_course(self) -> Bool {
-  not @is_ready_for(:processor) and every resource: Resource {
-    Int(resource) < Int(@place.resource) or @actual.of(resource) == 0
-  }
+  not @is_ready_for(:processor)
+    and not @ticket.skips.has(@place.resource)
+    and every resource: Resource {
+      (Int(resource) < Int(@place.resource) and not @ticket.skips.has(resource))
+        or @actual.of(resource) == 0
+    }
 }
 
 spec fn Flight.is_admitted_from(self, scheduler: Scheduler<T>, now: Time) -> Bool {
   oldest = scheduler.queue(@ticket.client)[0]
-  identical(@item, oldest.item) and @ticket.waited == now - oldest.submitted_at
+  identical(@item, oldest.item)
+    and @ticket.skips == oldest.skips
+    and @ticket.waited == now - oldest.submitted_at
 }
 
 spec fn Pipeline.can_start(self, resource: Resource, unit: Size) -> Bool {

@@ -94,6 +94,39 @@ test "a unit can't finish another's item" {
   expect "{IdleUnit { resource: :disk, unit: 1 }}" == "nothing is running on disk unit 1"
 }
 
+test "an item that skips the rest comes out of its processor, ahead of an earlier one" {
+  var pipeline = Pipeline<Text>.new(4, Units { processor: 2 })
+  ann = pipeline.add_client()
+  pipeline.submit(ann, "a", Demand { processor: 10 }, 0)
+  pipeline.submit(ann, "b", Demand { processor: 10 }, 0, Skips { disk: true, graphics: true })
+  expect pipeline.start_unit(:processor, 0, 0) == "a"
+  expect pipeline.start_unit(:processor, 0, 0) is none
+  expect pipeline.start_unit(:processor, 1, 0) == "b"
+  expect pipeline.start_unit(:processor, 2, 0) fails UnknownUnit { resource: :processor, unit: 2 }
+  expect pipeline.finish_unit(:disk, 0, 1) fails IdleUnit { resource: :disk, unit: 0 }
+  expect pipeline.finish_unit(:processor, 1, 7)
+    == Completed { client: ann, item: "b", actual: Demand { processor: 7 }, waited: 0 }
+
+  report = pipeline.report(ann)
+  expect report.completed == 1 and report.in_flight == 1 and report.used == Usage { processor: 17 }
+  expect pipeline.start_unit(:disk, 0, 7) is none
+  expect pipeline.finish_unit(:processor, 0, 10) is none
+  expect pipeline.start_unit(:disk, 0, 10) == "a"
+}
+
+test "ticks that are estimated for a skipped resource are just a wrong estimate" {
+  var pipeline = Pipeline<Text>.new(1)
+  ann = pipeline.add_client()
+  pipeline.submit(ann, "a", Demand { processor: 1, disk: 99 }, 0, Skips { disk: true })
+  expect pipeline.start(:processor, 0) == "a"
+  expect pipeline.finish(:processor, 1) is none
+  expect pipeline.report(ann).used == Usage { processor: 1, disk: 99 }
+  expect pipeline.start(:disk, 1) is none
+  expect pipeline.start(:graphics, 1) == "a"
+  expect pipeline.finish(:graphics, 7)?.item == "a"
+  expect pipeline.report(ann).used == Usage { processor: 1, graphics: 7 }
+}
+
 type Step = start(Resource) | finish(Resource, u8)
 
 // What the test has seen of one resource. An item is its client's index and its own number.

@@ -10,7 +10,7 @@ import ./core/resources { Prices }
 import ./drfq {
   ClientId, Demand, Depth, Resource, Scheduler, Ticket, Time, Ticks, Units, VirtualTime, Weights,
 }
-import ./pipeline { Flight, Pipeline, UnknownUnit }
+import ./pipeline { Flight, Pipeline, Skips, UnknownUnit }
 
 pub type Run {
   scheduler: Scheduler<Int>,
@@ -258,8 +258,8 @@ pub fn PipelineRun.add_client(edit self, weights: Weights) -> ClientId {
   @pipeline.add_client(weights)
 }
 
-pub fn PipelineRun.submit(edit self, id: ClientId, estimate: Demand, now: Time) {
-  @pipeline.submit(id, id, estimate, now)
+pub fn PipelineRun.submit(edit self, id: ClientId, estimate: Demand, now: Time, skips: Skips) {
+  @pipeline.submit(id, id, estimate, now, skips)
 }
 
 pub fn PipelineRun.start(edit self, resource: Resource, unit: Int, now: Time) {

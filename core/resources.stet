@@ -17,6 +17,17 @@ pub fn Demand.of(self, resource: Resource) -> Ticks {
   }
 }
 
+// The resources that an item doesn't visit. Every item visits the processor.
+pub data Skips { disk: Bool = false, graphics: Bool = false }
+
+pub fn Skips.has(self, resource: Resource) -> Bool {
+  match resource {
+    :processor => false
+    :disk => @disk
+    :graphics => @graphics
+  }
+}
+
 // The ticks of any number of items, whose sum may not fit in an Int.
 pub data Usage { processor: i128 = 0, disk: i128 = 0, graphics: i128 = 0 }
 
