@@ -1,13 +1,15 @@
-// Runs a list of jobs through a Pipeline in simulated time, to see what weights and a depth would
-// do.
+// Runs a list of jobs through a Pipeline in simulated time, to see what weights, a depth and more
+// units would do.
 
 pub module
 
-import ./drfq { ClientId, Demand, Depth, Report, Resource, Time, Weights }
-import ./pipeline { Pipeline }
+import ./drfq { ClientId, Demand, Depth, Report, Resource, Time, Units, Weights }
+import ./pipeline { Pipeline, Skips }
 
 // `client` is a position in the list of clients.
 pub data Job { client: Size, arrives_at: Time = 0, estimate: Demand, actual: Demand }
+
+pub data ServerJob { job: Job, skips: Skips = Skips {} }
 
 pub data Outcome {
   // One for each client.
@@ -25,14 +27,68 @@ UnknownClient is Shown {
   }
 }
 
+// A job consumes ticks of a resource that it skips. `job` is its position in the list.
+pub data SkippedButConsumed { job: Size, resource: Resource }
+
+SkippedButConsumed is Shown {
+  fn text(self) -> Text {
+    "job {@job} consumes ticks of the {@resource.name} resource, which it skips"
+  }
+}
+
 // The jobs can be in any order. Those that arrive together are submitted in the order of the list.
 pub fn run(clients: [Weights], jobs: [Job], depth: Depth, until: Time = Int.max_value()) -> Outcome
     fails UnknownClient {
-  if jobs.find_where(job => job.client >= clients.size) is some(at) {
-    fail UnknownClient { job: at, client: jobs[at].client }
+  play(clients, jobs, depth, Units {}, until)
+}
+
+// The same, for a server with several units and jobs that may skip resources.
+pub fn run_server(
+  clients: [Weights],
+  jobs: [ServerJob],
+  depth: Depth,
+  units: Units = Units {},
+  until: Time = Int.max_value(),
+) -> Outcome fails UnknownClient | SkippedButConsumed {
+  for at, ServerJob { job, skips } in jobs {
+    for resource in Resource.all {
+      if skips.has(resource) and job.actual.of(resource) > 0 {
+        fail SkippedButConsumed { job: at, resource }
+      }
+    }
   }
 
-  var replay = Replay(clients, jobs, depth)
+  play(clients, jobs, depth, units, until)
+}
+
+// This lets a replay read either kind of job where it lies, without copying the list.
+trait Playable {
+  base(self) -> Job
+  skipped(self) -> Skips
+}
+
+Job is Playable {
+  fn base(self) -> Job { self }
+  fn skipped(self) -> Skips { Skips {} }
+}
+
+ServerJob is Playable {
+  fn base(self) -> Job { @job }
+  fn skipped(self) -> Skips { @skips }
+}
+
+fn play<J: Playable>(
+  clients: [Weights],
+  jobs: [J],
+  depth: Depth,
+  units: Units,
+  until: Time,
+) -> Outcome fails UnknownClient {
+  if jobs.find_where(job => job.base().client >= clients.size) is some(at) {
+    fail UnknownClient { job: at, client: jobs[at].base().client }
+  }
+
+  var replay = Replay(clients, jobs, depth, units)
   while replay.next_event() is some(now) and now <= until {
     replay.step(Int(now)) catch _ { panic("events come in order, and only running jobs end") }
   }
@@ -42,8 +98,8 @@ pub fn run(clients: [Weights], jobs: [Job], depth: Depth, until: Time = Int.max_
 }
 
 // A job is known by its position in `jobs`.
-type Replay {
-  jobs: [Job],
+type Replay<J: Playable> {
+  jobs: [J],
   pipeline: Pipeline<Size>,
   ids: List<ClientId>,
   completed_at: List<Time?>,
@@ -51,27 +107,38 @@ type Replay {
   // The jobs that are still to arrive, with the next one last.
   to_arrive: List<Size>,
 
-  // What each resource is working on.
-  running: [Running?; 3] = [none; 3],
+  // One for each resource.
+  pools: [Pool; 3],
 }
 
-// A job may end after the last time that an Int can hold.
-type Running { job: Size, ends_at: i128 }
+// A resource's units. Each is either free or running a job.
+type Pool { free: List<Size>, running: Heap<Running> = Heap() }
 
-fn Replay.new(clients: [Weights], jobs: [Job], depth: Depth) -> Replay {
-  var pipeline = Pipeline<Size>.new(depth), ids = List<ClientId>()
+fn Pool.new(units: Size) -> Pool { Pool { free: List.filled_by(units, unit => unit) } }
+
+// A job may end after the last time that an Int can hold.
+type Running { job: Size, unit: Size, ends_at: i128 }
+
+// Jobs that end together may finish in any order, since the pipeline orders those that are ready.
+fn ends_sooner(a: Running, b: Running) -> Bool { a.ends_at < b.ends_at }
+
+fn Replay.new(clients: [Weights], jobs: [J], depth: Depth, units: Units) -> Replay<J> {
+  var pipeline = Pipeline<Size>.new(depth, units), ids = List<ClientId>()
   for weights in clients { ids.push(pipeline.add_client(weights)) }
 
   var to_arrive: List<Size> = List.filled_by(jobs.size, at => at)
-  to_arrive.sort_by_int(at => jobs[at].arrives_at)
+  to_arrive.sort_by_int(at => jobs[at].base().arrives_at)
   to_arrive.reverse()
-  Replay { jobs, pipeline, ids, completed_at: List.filled(jobs.size, none), to_arrive }
+  pools = [Pool(units.processor), Pool(units.disk), Pool(units.graphics)]
+  Replay { jobs, pipeline, ids, completed_at: List.filled(jobs.size, none), to_arrive, pools }
 }
 
 fn Replay.next_event(self) -> i128? {
-  var next = @to_arrive.last().map(at => i128(@jobs[at].arrives_at))
-  for slot in @running {
-    if slot is some(running) { next = min(next else running.ends_at, running.ends_at) }
+  var next = @to_arrive.last().map(at => i128(@jobs[at].base().arrives_at))
+  for pool in @pools {
+    if pool.running.peek() is some(running) {
+      next = min(next else running.ends_at, running.ends_at)
+    }
   }
 
   next
@@ -80,34 +147,53 @@ fn Replay.next_event(self) -> i128? {
 // Completions and arrivals come first, so that an admission at the same time takes them into
 // account.
 fn Replay.step(edit self, now: Time) {
-  @finish_if_due(:processor, now)
-  for resource in [Resource.disk, Resource.graphics] {
-    @finish_if_due(resource, now)
-
-    // A job that needs no ticks here goes straight on, and may complete now too.
-    while @start(resource, now) { @finish_if_due(resource, now) }
-  }
-
-  while @to_arrive.last() is some(at) and @jobs[at].arrives_at == now {
-    @pipeline.submit(@ids[@jobs[at].client], at, @jobs[at].estimate, now)
+  @move_on(now)
+  while @to_arrive.last() is some(at) and @jobs[at].base().arrives_at == now {
+    job = @jobs[at].base()
+    @pipeline.submit(@ids[job.client], at, job.estimate, now, @jobs[at].skipped())
     _ = @to_arrive.pop()
   }
 
-  _ = @start(:processor, now)
+  // A job that needs no ticks of the processor goes as far as it can before the next is admitted.
+  while @start(:processor, now) {
+    if @is_due(:processor, now) { @move_on(now) }
+  }
 }
 
-// Returns whether the resource began a job.
+// Takes the jobs that are in flight as far as they can go in this tick.
+fn Replay.move_on(edit self, now: Time) {
+  @finish_due(:processor, now)
+  for resource in [Resource.disk, Resource.graphics] {
+    @finish_due(resource, now)
+
+    // A job that needs no ticks here goes straight on, and may complete now too.
+    while @start(resource, now) { @finish_due(resource, now) }
+  }
+}
+
+// Returns whether one of the resource's units began a job.
 fn Replay.start(edit self, resource: Resource, now: Time) -> Bool {
-  job = @pipeline.start(resource, now) else return false
-  @running[Int(resource)] = Running { job, ends_at: i128(now) + @jobs[job].actual.of(resource) }
+  edit pool = @pools[Int(resource)]
+  unit = pool.free.last() else return false
+  job = @pipeline.start_unit(resource, unit, now) else return false
+  ends_at = i128(now) + @jobs[job].base().actual.of(resource)
+  pool.running.push(Running { job, unit, ends_at }, ends_sooner)
+  _ = pool.free.pop()
   true
 }
 
-fn Replay.finish_if_due(edit self, resource: Resource, now: Time) {
-  running = @running[Int(resource)] else return
-  if running.ends_at != now { return }
-  @running[Int(resource)] = none
-  if @pipeline.finish(resource, @jobs[running.job].actual.of(resource)) is some(completed) {
-    @completed_at[completed.item] = now
+fn Replay.is_due(self, resource: Resource, now: Time) -> Bool {
+  @pools[Int(resource)].running.peek()?.ends_at == i128(now)
+}
+
+fn Replay.finish_due(edit self, resource: Resource, now: Time) {
+  while @is_due(resource, now) {
+    edit pool = @pools[Int(resource)]
+    Running { job, unit, .. } = pool.running.pop(ends_sooner) else panic("a job is due")
+    pool.free.push(unit)
+    ticks = @jobs[job].base().actual.of(resource)
+    if @pipeline.finish_unit(resource, unit, ticks) is some(completed) {
+      @completed_at[completed.item] = now
+    }
   }
 }

@@ -1,4 +1,4 @@
-import ./drfq { Scheduler, Ticket, Usage }
+import ./drfq { Scheduler, Ticket, Ticks, Usage }
 
 fn exact(client: Size, arrives_at: Time, demand: Demand) -> Job {
   Job { client, arrives_at, estimate: demand, actual: demand }
@@ -168,4 +168,78 @@ test "it agrees with the plain version" (
 
   clients = [Weights {}, Weights {}, Weights.all(2)]
   expect run(clients, jobs, 1 + extra_depth) == plain_run(clients, jobs, 1 + extra_depth)
+}
+
+fn triple(processor: Ticks, disk: Ticks, graphics: Ticks) -> Demand {
+  Demand { processor, disk, graphics }
+}
+
+fn routed(
+  client: Size,
+  demand: Demand,
+  skips: Skips = Skips {},
+  arrives_at: Time = 0,
+) -> ServerJob {
+  ServerJob { job: exact(client, arrives_at, demand), skips }
+}
+
+const only_processor = Skips { disk: true, graphics: true }
+
+test "a preview that skips the disk and graphics doesn't queue behind bakes" {
+  (skips, done) = each((only_processor, 105), (Skips {}, 30_020))
+  jobs = List.filled(3, routed(0, triple(10, 10, 10_000)))
+    + [routed(1, triple(5, 0, 0), skips, arrives_at: 100)]
+  outcome = run_server([Weights {}, Weights {}], jobs, depth: 8)
+  expect outcome.completed_at == [10_020, 20_020, 30_020, done]
+}
+
+test "the disk takes the job that was admitted first, though it was ready later" {
+  demands = [triple(30, 10, 0), triple(10, 50, 0), triple(10, 10, 0)]
+  jobs = demands.map(demand => routed(0, demand, Skips { graphics: true }))
+  outcome = run_server([Weights {}], jobs, 3, Units { processor: 2 })
+  expect outcome.completed_at == [70, 60, 80] and outcome.reports[0].total_wait == 10
+}
+
+test "jobs run side by side, as far as the depth allows" {
+  jobs = List.filled(4, routed(0, triple(10, 20, 100)))
+  units = Units { processor: 4, graphics: 2 }
+  expect run_server([Weights {}], jobs, 6, units).completed_at == [130, 150, 230, 250]
+  expect run_server([Weights {}], jobs, 2, units).completed_at == [130, 150, 260, 280]
+
+  early = run_server([Weights {}], jobs, 6, units, until: 140)
+  expect early.completed_at == [130, none, none, none] and early.reports[0].completed == 1
+}
+
+fn run_with_skipped_disk(actual: Demand) -> Outcome {
+  job = Job { client: 0, estimate: triple(10, 99, 7), actual }
+  jobs = [routed(0, triple(10, 0, 5)), ServerJob { job, skips: Skips { disk: true } }]
+  run_server([Weights {}], jobs, 2, Units { processor: 2 })
+}
+
+test "a job may be estimated to need what it skips, but may not consume it" {
+  outcome = run_with_skipped_disk(triple(10, 0, 7))
+  expect outcome.completed_at == [15, 22]
+  expect outcome.reports[0].used == Usage { processor: 20, graphics: 12 }
+  expect run_with_skipped_disk(triple(10, 1, 7)) fails SkippedButConsumed {
+    job: 1,
+    resource: :disk,
+  }
+}
+
+test "a bad job is refused, even if it would arrive after the replay ends" {
+  late = routed(0, triple(0, 0, 1), only_processor, arrives_at: 9)
+  expect run_server([Weights {}], [late], 1, until: 0) fails SkippedButConsumed {
+    job: 0,
+    resource: :graphics,
+  }
+
+  expect run_server([], [routed(0, Demand {})], 1) fails UnknownClient { job: 0, client: 0 }
+  expect "{SkippedButConsumed { job: 4, resource: :disk }}"
+    == "job 4 consumes ticks of the disk resource, which it skips"
+}
+
+test "a job that needs no ticks of the disk still needs a free one" {
+  jobs = [routed(0, triple(0, 9, 0)), routed(0, triple(0, 6, 0)), routed(0, Demand {})]
+  expect run_server([Weights {}], jobs, 3, Units { disk: 2 }).completed_at == [9, 6, 6]
+  expect run_server([Weights {}], jobs, 3, Units { disk: 3 }).completed_at == [9, 6, 0]
 }
