@@ -19,6 +19,13 @@ pub data Outcome {
   completed_at: List<Time?>,
 }
 
+// An Outcome, with each client's waits between the resources.
+pub data ServerOutcome { reports: List<Report>, completed_at: List<Time?>, waits: List<Waits> }
+
+// A client's total time from when its jobs were ready for a resource until they began there. A job
+// that's still queued at `until` isn't counted.
+pub data Waits { disk: i128 = 0, graphics: i128 = 0 }
+
 pub data UnknownClient { job: Size, client: Size }
 
 UnknownClient is Shown {
@@ -39,7 +46,8 @@ SkippedButConsumed is Shown {
 // The jobs can be in any order. Those that arrive together are submitted in the order of the list.
 pub fn run(clients: [Weights], jobs: [Job], depth: Depth, until: Time = Int.max_value()) -> Outcome
     fails UnknownClient {
-  play(clients, jobs, depth, Units {}, until)
+  ServerOutcome { reports, completed_at, .. } = play(clients, jobs, depth, Units {}, until)
+  Outcome { reports, completed_at }
 }
 
 // The same, for a server with several units and jobs that may skip resources.
@@ -49,7 +57,7 @@ pub fn run_server(
   depth: Depth,
   units: Units = Units {},
   until: Time = Int.max_value(),
-) -> Outcome fails UnknownClient | SkippedButConsumed {
+) -> ServerOutcome fails UnknownClient | SkippedButConsumed {
   for at, ServerJob { job, skips } in jobs {
     for resource in Resource.all {
       if skips.has(resource) and job.actual.of(resource) > 0 {
@@ -83,7 +91,7 @@ fn play<J: Playable>(
   depth: Depth,
   units: Units,
   until: Time,
-) -> Outcome fails UnknownClient {
+) -> ServerOutcome fails UnknownClient {
   if jobs.find_where(job => job.base().client >= clients.size) is some(at) {
     fail UnknownClient { job: at, client: jobs[at].base().client }
   }
@@ -94,7 +102,7 @@ fn play<J: Playable>(
   }
 
   reports = replay.ids.map(id => replay.pipeline.report(id))
-  Outcome { reports, completed_at: take replay.completed_at }
+  ServerOutcome { reports, completed_at: take replay.completed_at, waits: take replay.waits }
 }
 
 // A job is known by its position in `jobs`.
@@ -103,6 +111,10 @@ type Replay<J: Playable> {
   pipeline: Pipeline<Size>,
   ids: List<ClientId>,
   completed_at: List<Time?>,
+  waits: List<Waits>,
+
+  // When each job left the last resource that it has been through.
+  ready_at: List<Time>,
 
   // The jobs that are still to arrive, with the next one last.
   to_arrive: List<Size>,
@@ -129,8 +141,16 @@ fn Replay.new(clients: [Weights], jobs: [J], depth: Depth, units: Units) -> Repl
   var to_arrive: List<Size> = List.filled_by(jobs.size, at => at)
   to_arrive.sort_by_int(at => jobs[at].base().arrives_at)
   to_arrive.reverse()
-  pools = [Pool(units.processor), Pool(units.disk), Pool(units.graphics)]
-  Replay { jobs, pipeline, ids, completed_at: List.filled(jobs.size, none), to_arrive, pools }
+  Replay {
+    jobs,
+    pipeline,
+    ids,
+    completed_at: List.filled(jobs.size, none),
+    waits: List.filled(clients.size, Waits {}),
+    ready_at: List.filled(jobs.size, 0),
+    to_arrive,
+    pools: [Pool(units.processor), Pool(units.disk), Pool(units.graphics)],
+  }
 }
 
 fn Replay.next_event(self) -> i128? {
@@ -179,6 +199,14 @@ fn Replay.start(edit self, resource: Resource, now: Time) -> Bool {
   ends_at = i128(now) + @jobs[job].base().actual.of(resource)
   pool.running.push(Running { job, unit, ends_at }, ends_sooner)
   _ = pool.free.pop()
+
+  edit waits = @waits[@jobs[job].base().client]
+  match resource {
+    :processor => {}  // The scheduler reports this wait.
+    :disk => waits.disk += now - @ready_at[job]
+    :graphics => waits.graphics += now - @ready_at[job]
+  }
+
   true
 }
 
@@ -191,6 +219,7 @@ fn Replay.finish_due(edit self, resource: Resource, now: Time) {
     edit pool = @pools[Int(resource)]
     Running { job, unit, .. } = pool.running.pop(ends_sooner) else panic("a job is due")
     pool.free.push(unit)
+    @ready_at[job] = now
     ticks = @jobs[job].base().actual.of(resource)
     if @pipeline.finish_unit(resource, unit, ticks) is some(completed) {
       @completed_at[completed.item] = now

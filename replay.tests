@@ -186,11 +186,12 @@ fn routed(
 const only_processor = Skips { disk: true, graphics: true }
 
 test "a preview that skips the disk and graphics doesn't queue behind bakes" {
-  (skips, done) = each((only_processor, 105), (Skips {}, 30_020))
+  (skips, done, wait) = each((only_processor, 105, 0), (Skips {}, 30_020, 29_915))
   jobs = List.filled(3, routed(0, triple(10, 10, 10_000)))
     + [routed(1, triple(5, 0, 0), skips, arrives_at: 100)]
   outcome = run_server([Weights {}, Weights {}], jobs, depth: 8)
   expect outcome.completed_at == [10_020, 20_020, 30_020, done]
+  expect outcome.waits == [Waits { graphics: 29_970 }, Waits { graphics: wait }]
 }
 
 test "the disk takes the job that was admitted first, though it was ready later" {
@@ -198,19 +199,23 @@ test "the disk takes the job that was admitted first, though it was ready later"
   jobs = demands.map(demand => routed(0, demand, Skips { graphics: true }))
   outcome = run_server([Weights {}], jobs, 3, Units { processor: 2 })
   expect outcome.completed_at == [70, 60, 80] and outcome.reports[0].total_wait == 10
+  expect outcome.waits == [Waits { disk: 80 }]
 }
 
 test "jobs run side by side, as far as the depth allows" {
   jobs = List.filled(4, routed(0, triple(10, 20, 100)))
   units = Units { processor: 4, graphics: 2 }
-  expect run_server([Weights {}], jobs, 6, units).completed_at == [130, 150, 230, 250]
+  outcome = run_server([Weights {}], jobs, 6, units)
+  expect outcome.completed_at == [130, 150, 230, 250]
+  expect outcome.waits == [Waits { disk: 120, graphics: 120 }]
   expect run_server([Weights {}], jobs, 2, units).completed_at == [130, 150, 260, 280]
 
   early = run_server([Weights {}], jobs, 6, units, until: 140)
   expect early.completed_at == [130, none, none, none] and early.reports[0].completed == 1
+  expect early.waits == [Waits { disk: 120, graphics: 60 }]
 }
 
-fn run_with_skipped_disk(actual: Demand) -> Outcome {
+fn run_with_skipped_disk(actual: Demand) -> ServerOutcome {
   job = Job { client: 0, estimate: triple(10, 99, 7), actual }
   jobs = [routed(0, triple(10, 0, 5)), ServerJob { job, skips: Skips { disk: true } }]
   run_server([Weights {}], jobs, 2, Units { processor: 2 })
@@ -242,4 +247,9 @@ test "a job that needs no ticks of the disk still needs a free one" {
   jobs = [routed(0, triple(0, 9, 0)), routed(0, triple(0, 6, 0)), routed(0, Demand {})]
   expect run_server([Weights {}], jobs, 3, Units { disk: 2 }).completed_at == [9, 6, 6]
   expect run_server([Weights {}], jobs, 3, Units { disk: 3 }).completed_at == [9, 6, 0]
+}
+
+test "waits beyond an Int stay exact" {
+  jobs = List.filled(100, routed(0, Demand { disk: 1 << 56 }))
+  expect run_server([Weights {}], jobs, 100).waits == [Waits { disk: i128(1 << 56) * 4950 }]
 }
