@@ -156,8 +156,12 @@ pub fn Pipeline.start(edit self, resource: Resource, now: Time) -> edit T? fails
 
 // Records the ticks that a unit's item consumed there, and passes the item on. After the last
 // resource that the item visits, it corrects the item's estimate and returns it.
-pub fn Pipeline.finish_unit(edit self, resource: Resource, unit: Int, ticks: Ticks) -> Completed<T>?
-    fails IdleUnit | UnknownUnit {
+pub inline fn Pipeline.finish_unit(
+  edit self,
+  resource: Resource,
+  unit: Int,
+  ticks: Ticks,
+) -> Completed<T>? fails IdleUnit | UnknownUnit {
   claim (fails UnknownUnit) == not (0 <= unit < @scheduler.units.of(resource))
   claim succeeds == ((old self).running(resource).get(unit) is some(held) and held is not none)
   claim if fails { identical(self, old self) }
@@ -186,7 +190,7 @@ fn Pipeline.known_unit(self, resource: Resource, unit: Int) -> Size fails Unknow
 internal fn Pipeline.running(self, resource: Resource) -> [Size?] { @stages[Int(resource)].running }
 
 // Returns the slot of the item that the unit begins.
-fn Pipeline.begin(edit self, resource: Resource, unit: Size, now: Time) -> Size?
+inline fn Pipeline.begin(edit self, resource: Resource, unit: Size, now: Time) -> Size?
     fails ClockWentBack {
   proved require unit < @running(resource).size
 
@@ -248,7 +252,7 @@ fn Pipeline.admit(edit self, unit: Size, now: Time) -> Size? fails ClockWentBack
 }
 
 // Takes the item off a busy unit.
-fn Pipeline.end(edit self, resource: Resource, unit: Size, ticks: Ticks) -> Completed<T>? {
+inline fn Pipeline.end(edit self, resource: Resource, unit: Size, ticks: Ticks) -> Completed<T>? {
   proved require unit < @running(resource).size and @running(resource)[unit] is not none
 
   spec at = (old self).running(resource)[unit] else 0

@@ -183,16 +183,20 @@ fn Replay.step(edit self, now: Time) {
 // Takes the jobs that are in flight as far as they can go in this tick.
 fn Replay.move_on(edit self, now: Time) {
   @finish_due(:processor, now)
-  for resource in [Resource.disk, Resource.graphics] {
-    @finish_due(resource, now)
+  @finish_and_start(:disk, now)
+  @finish_and_start(:graphics, now)
+}
 
-    // A job that needs no ticks here goes straight on, and may complete now too.
-    while @start(resource, now) { @finish_due(resource, now) }
+// A job that needs no ticks here goes straight on, and may complete now too.
+inline fn Replay.finish_and_start(edit self, resource: Resource, now: Time) {
+  loop {
+    @finish_due(resource, now)
+    if not @start(resource, now) { return }
   }
 }
 
 // Returns whether one of the resource's units began a job.
-fn Replay.start(edit self, resource: Resource, now: Time) -> Bool {
+inline fn Replay.start(edit self, resource: Resource, now: Time) -> Bool {
   edit pool = @pools[Int(resource)]
   unit = pool.free.last() else return false
   job = @pipeline.start_unit(resource, unit, now) else return false
@@ -200,11 +204,11 @@ fn Replay.start(edit self, resource: Resource, now: Time) -> Bool {
   pool.running.push(Running { job, unit, ends_at }, ends_sooner)
   _ = pool.free.pop()
 
-  edit waits = @waits[@jobs[job].base().client]
-  match resource {
-    :processor => {}  // The scheduler reports this wait.
-    :disk => waits.disk += now - @ready_at[job]
-    :graphics => waits.graphics += now - @ready_at[job]
+  // The scheduler reports the wait for a processor.
+  if resource != :processor {
+    edit waits = @waits[@jobs[job].base().client]
+    wait = now - @ready_at[job]
+    if resource == :disk { waits.disk += wait } else { waits.graphics += wait }
   }
 
   true
@@ -214,15 +218,16 @@ fn Replay.is_due(self, resource: Resource, now: Time) -> Bool {
   @pools[Int(resource)].running.peek()?.ends_at == i128(now)
 }
 
-fn Replay.finish_due(edit self, resource: Resource, now: Time) {
+inline fn Replay.finish_due(edit self, resource: Resource, now: Time) {
   while @is_due(resource, now) {
     edit pool = @pools[Int(resource)]
     Running { job, unit, .. } = pool.running.pop(ends_sooner) else panic("a job is due")
     pool.free.push(unit)
-    @ready_at[job] = now
     ticks = @jobs[job].base().actual.of(resource)
     if @pipeline.finish_unit(resource, unit, ticks) is some(completed) {
       @completed_at[completed.item] = now
+    } else {
+      @ready_at[job] = now
     }
   }
 }

@@ -33,7 +33,7 @@ pub fn ReadyQueue.push(edit self, added: Ready) {
 }
 
 // Removes the entry with the lowest number.
-pub fn ReadyQueue.pop(edit self) -> Ready? {
+pub inline fn ReadyQueue.pop(edit self) -> Ready? {
   claim every entry: Ready {
     @count(entry) == (old self).count(entry) - Int(result == entry)
   }
