@@ -183,8 +183,13 @@ fn VirtualClock.position_of(self, number: Size, estimate: Cost) -> Size {
     and found.number == number
     and found.estimate == estimate
 
-  for at in 0..@pending.count {
-    if @pending.get(at).number == number and @pending.get(at).estimate == estimate { return at }
+  // It's usually the oldest, so that's tried before the rest are halved.
+  var low = 0, high = @pending.count, at = 0
+  while low < high {
+    entry = @pending.get(at)
+    if entry.number == number and entry.estimate == estimate { return at }
+    if entry.number < number { low = at + 1 } else { high = at }
+    at = (low + high) / 2
   }
 
   panic("a ticket goes back to the scheduler that issued it")

@@ -43,12 +43,25 @@ pub fn Ring.push(edit self, item: T) {
   @count += 1
 }
 
-// Moves the items that are before this one, so the first is the quickest to remove.
+// Moves the items on whichever side has fewer, so the first and last are the quickest to remove.
 pub fn Ring.remove(edit self, at: Size) {
   require at < @count
   claim identical(@items(), (old self).items().without(at))
 
   spec before = @items()
+  if at > @count / 2 {
+    for later in at + 1..@count {
+      invariant @count == before.size and every place, item in @items() {
+        identical(item, before[if at <= place < later - 1 { place + 1 } else { place }])
+      }
+
+      @set(later - 1, @get(later))
+    }
+
+    @count -= 1
+    return
+  }
+
   for earlier in reverse 0..at {
     invariant @count == before.size and every place, item in @items() {
       identical(item, before[if earlier < place <= at { place - 1 } else { place }])
