@@ -179,9 +179,14 @@ pub fn Scheduler.submit(edit self, id: ClientId, take item: T, estimate: Demand,
     fails ClockWentBack {
   require id.index < @clients.size
 
+  claim fails == (now < old @time)
+  claim if fails { identical(self, old self) }
+  claim if succeeds { @has_queued(old self, id, old item, estimate, Skips {}, now) }
+
   @enqueue(id, item, estimate, Skips {}, now)
 }
 
+// `submit`, with the skips that a Pipeline reads from the ticket.
 internal fn Scheduler.enqueue(
   edit self,
   id: ClientId,
@@ -194,24 +199,7 @@ internal fn Scheduler.enqueue(
 
   claim fails == (now < old @time)
   claim if fails { identical(self, old self) }
-  claim @keeps_others(old self, id) and @clocks() == (old self).clocks()
-  claim @account(id).used == (old self).account(id).used
-  claim @account(id).prices == (old self).account(id).prices
-  claim @in_flight == old @in_flight and @tally(id) == (old self).tally(id)
-  claim @time == max(old @time, now)
-  claim if succeeds {
-    added = Waiting { item: old item, estimate, skips, number: old @next_number, submitted_at: now }
-    identical(@queue(id), (old self).queue(id) + [added])
-  }
-
-  // A client that had nothing waiting starts no earlier than the present, however long it was away.
-  spec before = (old self).account(id).clock
-  claim if succeeds and (old self).queue(id).size == 0 {
-    @account(id).clock.start == max(before.start, @virtual_time)
-      and @account(id).clock.charges == before.charges + [Charge { from: @virtual_time }]
-  } else {
-    @account(id).clock.start == before.start and @account(id).clock.charges == before.charges
-  }
+  claim if succeeds { @has_queued(old self, id, old item, estimate, skips, now) }
 
   @advance_clock(now)
   edit client = @clients[id.index]
@@ -449,6 +437,35 @@ internal spec data Tally { total_wait: Int, longest_wait: Int, in_flight: Int, c
 internal spec fn Scheduler.tally(self, id: ClientId) -> Tally {
   Client { total_wait, longest_wait, in_flight, completed, .. } = @clients[id.index]
   Tally { total_wait, longest_wait, in_flight, completed }
+}
+
+// The item is at the back of its client's queue. A client that had nothing waiting starts no
+// earlier than the present, however long it was away.
+spec fn Scheduler.has_queued(
+  self,
+  before: Scheduler<T>,
+  id: ClientId,
+  item: T,
+  estimate: Demand,
+  skips: Skips,
+  now: Time,
+) -> Bool {
+  added = Waiting { item, estimate, skips, number: before.next_number, submitted_at: now }
+  (clock, old_clock) = (@account(id).clock, before.account(id).clock)
+  identical(@queue(id), before.queue(id) + [added])
+    and @keeps_others(before, id)
+    and @clocks() == before.clocks()
+    and @account(id).used == before.account(id).used
+    and @account(id).prices == before.account(id).prices
+    and @in_flight == before.in_flight
+    and @tally(id) == before.tally(id)
+    and @time == now
+    and if before.queue(id).size == 0 {
+      clock.start == max(old_clock.start, @virtual_time)
+        and clock.charges == old_clock.charges + [Charge { from: @virtual_time }]
+    } else {
+      clock.start == old_clock.start and clock.charges == old_clock.charges
+    }
 }
 
 spec fn Scheduler.keeps_others(self, before: Scheduler<T>, id: ClientId) -> Bool {

@@ -229,6 +229,12 @@ inline fn Pipeline.begin(edit self, resource: Resource, unit: Size, now: Time) -
   if @running(resource)[unit] is not none { return none }
   if resource == :processor { return @admit(unit, now) }
 
+  prove every slot, held in @flights {
+    if held is some(flight) and flight.is_ready_for(resource) {
+      @stages[Int(resource)].ready.count(Ready { number: flight.number, slot }) == 1
+    }
+  }
+
   edit stage = @stages[Int(resource)]
   Ready { slot, .. } = try stage.ready.pop()
   stage.running[unit] = slot

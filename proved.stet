@@ -262,19 +262,39 @@ pub fn PipelineRun.submit(edit self, id: ClientId, estimate: Demand, now: Time, 
   @pipeline.submit(id, id, estimate, now, skips)
 }
 
-pub fn PipelineRun.start(edit self, resource: Resource, unit: Int, now: Time) {
-  claim (fails UnknownUnit) == not (0 <= unit < @pipeline.scheduler.units.of(resource))
+// With no unit named, these two make the calls that mean unit 0.
+pub fn PipelineRun.start(edit self, resource: Resource, named: Int?, now: Time) {
+  claim (fails UnknownUnit) == not (0 <= (named else 0) < @pipeline.scheduler.units.of(resource))
   claim if fails { identical(self, old self) }
 
-  if @pipeline.start_unit(resource, unit, now) is some(owner) {
-    @running[Int(resource)][unit] = owner
+  if named is some(unit) {
+    if @pipeline.start_unit(resource, unit, now) is some(owner) {
+      @running[Int(resource)][unit] = owner
+    }
+  } else if @pipeline.start(resource, now) is some(owner) {
+    @running[Int(resource)][0] = owner
   }
 }
 
-pub fn PipelineRun.finish(edit self, resource: Resource, unit: Int, ticks: Ticks) {
-  claim succeeds == ((old @running)[Int(resource)].get(unit) is some(held) and held is not none)
+pub fn PipelineRun.finish(edit self, resource: Resource, named: Int?, ticks: Ticks) {
+  claim succeeds
+    == ((old @running)[Int(resource)].get(named else 0) is some(held) and held is not none)
 
-  _ = @pipeline.finish_unit(resource, unit, ticks)
+  unit = named else 0
+  if named is none {
+    _ = @pipeline.finish(resource, ticks)
+  } else {
+    _ = @pipeline.finish_unit(resource, unit, ticks)
+  }
+
+  // This step saves the prover a long search.
+  prove every other: Resource {
+    spent = if other == resource and @running[Int(resource)][unit] == @watched { ticks } else { 0 }
+    @pipeline.scheduler.account(@watched).used.of(other)
+        - uncorrected(@pipeline.flights, @watched, other)
+      == ticks_of(@consumed, other) + spent
+  }
+
   if @running[Int(resource)][unit] == @watched { @consumed.push((resource, ticks)) }
   @running[Int(resource)][unit] = none
 }
