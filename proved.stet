@@ -10,7 +10,7 @@ import ./core/resources { Prices }
 import ./drfq {
   ClientId, Demand, Depth, Resource, Scheduler, Ticket, Time, Ticks, Units, VirtualTime, Weights,
 }
-import ./pipeline { Flight, Pipeline, Skips, UnknownUnit }
+import ./pipeline { Completed, Flight, Pipeline, Skips, UnknownUnit }
 
 pub type Run {
   scheduler: Scheduler<Int>,
@@ -332,4 +332,162 @@ spec fn knows_owners(pipeline: Pipeline<ClientId>, running: [List<ClientId?>]) -
             == if held is some(slot) { pipeline.flight(slot)?.item } else { none }
         }
     }
+}
+
+// In a RouteRun, each item carries its own skips, and the caller stamps it whenever a unit begins
+// it.
+pub type RouteRun { pipeline: Pipeline<Passport> }
+  claim are_stamped(@pipeline)
+
+data Passport { skips: Skips, stamps: List<Resource> = [] }
+
+pub fn RouteRun.new(depth: Depth, units: Units) -> RouteRun {
+  RouteRun { pipeline: Pipeline(depth, units) }
+}
+
+pub fn RouteRun.add_client(edit self, weights: Weights) -> ClientId {
+  @pipeline.add_client(weights)
+}
+
+pub fn RouteRun.submit(edit self, id: ClientId, estimate: Demand, now: Time, skips: Skips) {
+  @pipeline.submit(id, Passport { skips }, estimate, now, skips)
+}
+
+pub fn RouteRun.start(edit self, resource: Resource, unit: Int, now: Time) {
+  if edit @pipeline.start_unit(resource, unit, now) is some(passport) {
+    passport.stamps.push(resource)
+  }
+}
+
+pub fn RouteRun.finish(
+  edit self,
+  resource: Resource,
+  unit: Int,
+  ticks: Ticks,
+) -> Completed<Passport>? {
+  // It has been to each resource that it doesn't skip, once and in turn, and has used no other.
+  claim if succeeds and result is some(completed) {
+    skips = completed.item.skips
+    completed.item.stamps == route(skips, 3)
+      and (not skips.disk or completed.actual.disk == 0)
+      and (not skips.graphics or completed.actual.graphics == 0)
+  }
+
+  @pipeline.finish_unit(resource, unit, ticks)
+}
+
+// The resources that an item visits, among the first `count`.
+spec fn route(skips: Skips, count: Int) -> [Resource] {
+  processor: [Resource] = if count > 0 { [:processor] } else { [] }
+  disk: [Resource] = if count > 1 and not skips.disk { [:disk] } else { [] }
+  graphics: [Resource] = if count > 2 and not skips.graphics { [:graphics] } else { [] }
+  processor + disk + graphics
+}
+
+spec fn are_stamped(pipeline: Pipeline<Passport>) -> Bool {
+  (every id: ClientId {
+    not pipeline.scheduler.has(id) or every waiting in pipeline.scheduler.queue(id) {
+      waiting.item == Passport { skips: waiting.skips }
+    }
+  })
+    and every held in pipeline.flights {
+      if held is some(flight) {
+        begun = Int(flight.place.resource) + Int(flight.place.unit is not none)
+        flight.item.skips == flight.ticket.skips
+          and flight.item.stamps == route(flight.item.skips, begun)
+      }
+    }
+}
+
+// An OrderRun is a caller that names no units and no skips. Its items can't overtake each other.
+pub type OrderRun {
+  pipeline: Pipeline<Int>,
+
+  // The items in the order of admission, and how many of them each resource has finished.
+  admitted: List<Int> = [],
+  finished: [Size; 3] = [0; 3],
+  is_busy: [Bool; 3] = [false; 3],
+
+  // Where the pipeline keeps each of those.
+  slots: List<Size> = [],
+}
+  claim @pipeline.scheduler.units == Units {} and skips_nothing(@pipeline.scheduler)
+  claim @admitted.size == @pipeline.admitted and @slots.size == @admitted.size
+  claim @admitted.size == @finished[0] + Int(@is_busy[0])
+  claim every at in 1..3 { @finished[at] + Int(@is_busy[at]) <= @finished[at - 1] }
+  claim every resource: Resource {
+    at = Int(resource)
+    @pipeline.running(resource)[0] == if @is_busy[at] { some(@slots[@finished[at]]) } else { none }
+  }
+  claim every number in @finished[2]..@slots.size {
+    @pipeline.flight(@slots[number])?.number == number
+  }
+  claim every slot, held in @pipeline.flights {
+    if held is some(flight) {
+      @finished[2] <= flight.number < @admitted.size
+        and @slots[flight.number] == slot
+        and flight.item == @admitted[flight.number]
+        and flight.ticket.skips == Skips {}
+        and flight.place.resource == first_unfinished(@finished, flight.number)
+    }
+  }
+
+pub fn OrderRun.new(depth: Depth) -> OrderRun { OrderRun { pipeline: Pipeline(depth) } }
+
+pub fn OrderRun.add_client(edit self, weights: Weights) -> ClientId {
+  @pipeline.add_client(weights)
+}
+
+pub fn OrderRun.submit(edit self, id: ClientId, item: Int, estimate: Demand, now: Time) {
+  @pipeline.submit(id, item, estimate, now)
+}
+
+pub fn OrderRun.start(edit self, resource: Resource, now: Time) -> Int? {
+  // A resource begins the oldest item that it hasn't had, as soon as the one before is done with
+  // it.
+  claim if succeeds and result is some(item) { item == @admitted[@finished[Int(resource)]] }
+  claim if resource != :processor {
+    at = Int(resource)
+    succeeds
+      and (result is not none) == (not (old @is_busy)[at] and @finished[at] < @finished[at - 1])
+  }
+
+  spec stage = Int(resource)
+  prove if stage > 0 and not @is_busy[stage] and @finished[stage] < @finished[stage - 1] {
+    @pipeline.flight(@slots[@finished[stage]]) is some(next)
+      and next.is_ready_for(resource)
+      and next.number == @finished[stage]
+  }
+
+  item = try @pipeline.start(resource, now)
+  @is_busy[Int(resource)] = true
+  if resource == :processor {
+    @admitted.push(item)
+    @slots.push(@pipeline.running(:processor)[0] else panic("it has just begun an item"))
+  }
+
+  item
+}
+
+pub fn OrderRun.finish(edit self, resource: Resource, ticks: Ticks) -> Completed<Int>? {
+  // Items come out of the graphics engine, and in the order of their admission.
+  claim fails == not (old @is_busy)[Int(resource)]
+  claim if succeeds {
+    result?.item == if resource == :graphics { some(@admitted[(old @finished)[2]]) } else { none }
+  }
+
+  completed = @pipeline.finish(resource, ticks)
+  @is_busy[Int(resource)] = false
+  @finished[Int(resource)] += 1
+  completed
+}
+
+spec fn skips_nothing(scheduler: Scheduler<Int>) -> Bool {
+  every id: ClientId {
+    not scheduler.has(id) or every waiting in scheduler.queue(id) { waiting.skips == Skips {} }
+  }
+}
+
+spec fn first_unfinished(finished: [Size; 3], number: Int) -> Resource {
+  if number >= finished[0] { :processor } else if number >= finished[1] { :disk } else { :graphics }
 }
