@@ -354,7 +354,7 @@ spec fn Flight.is_admitted_from(self, scheduler: Scheduler<T>, now: Time) -> Boo
     and @ticket.waited == now - oldest.submitted_at
 }
 
-spec fn Pipeline.can_start(self, resource: Resource, unit: Size) -> Bool {
+internal spec fn Pipeline.can_start(self, resource: Resource, unit: Size) -> Bool {
   @running(resource)[unit] is none
     and if resource == :processor {
       @scheduler.waiting > 0 and @scheduler.in_flight < @scheduler.depth

@@ -267,6 +267,11 @@ pub fn PipelineRun.start(edit self, resource: Resource, named: Int?, now: Time) 
   claim (fails UnknownUnit) == not (0 <= (named else 0) < @pipeline.scheduler.units.of(resource))
   claim if fails { identical(self, old self) }
 
+  // The caller is given an item exactly when the unit is free and one is ready for it.
+  claim if succeeds {
+    (@running != old @running) == (old @pipeline).can_start(resource, named else 0)
+  }
+
   if named is some(unit) {
     if @pipeline.start_unit(resource, unit, now) is some(owner) {
       @running[Int(resource)][unit] = owner
