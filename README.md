@@ -6,8 +6,9 @@ resource each leans on most. Items are admitted on an estimate, which is correct
 complete. The package reads no clock and runs nothing: you give it the time, in ticks of any unit.
 
 No item is free. A demand of no ticks, whether it's an estimate or what was consumed, costs what one
-tick does on the resource where its client has the greatest weight, which is its cheapest tick. That
-affects only the client's place in the queue, and its report still shows the real ticks.
+tick does on the resource where its client's weight times the number of units is greatest, which is
+its cheapest tick. That affects only the client's place in the queue, and its report still shows the
+real ticks.
 
 Add it to a program with `stet add DIR studio/drfq`, where DIR is this folder.
 
@@ -42,8 +43,8 @@ fn main() {
 | Module | What it's for |
 |-|-|
 | `drfq` | The `Scheduler`. Its items can complete in any order. Give each ticket back to the scheduler that issued it, even if the item fails. |
-| `drfq/pipeline` | A `Pipeline` takes the items through the three resources in turn. Call `start(resource, now)` when one is free, and `finish(resource, ticks)` when it's done. |
-| `drfq/replay` | `run(weights, jobs, depth)` plays a list of jobs through a pipeline in simulated time. |
+| `drfq/pipeline` | A `Pipeline` takes the items through the three resources in turn. Call `start(resource, now)` when one is free, and `finish(resource, ticks)` when it's done. With several units, call `start_unit` and `finish_unit`. |
+| `drfq/replay` | `run(weights, jobs, depth)` plays a list of jobs through a pipeline in simulated time. `run_server` also takes units and skips, and gives the waits between resources. |
 
 demo/main.stet shows four artists sharing a server. Build it with
 `stet build demo/main.stet -o tmp/demo`, and run `tmp/demo`.
@@ -56,9 +57,72 @@ can use up the clocks too. It takes three to six billion estimates of 2^56 ticks
 greater depth, and one client can give that many in a few minutes. Cap the estimates of any client
 that you don't trust.
 
+## Several units, and skips
+A scheduler, pipeline or replay can have from 1 to 1,024 units of each resource. An item is charged
+for its share of the server, so each demand is divided by its client's weight times that resource's
+units. Reports are still in real ticks. A tick's price is rounded down by less than two parts in a
+million while weight times units is at most 2^20, and beyond that by less than one part in 700
+(0.15%), which it nears at 2^30.
+
+```stet
+import studio/drfq { Demand, Units, Weights }
+import studio/drfq/pipeline { Pipeline, Skips }
+import studio/drfq/replay { Job, ServerJob }
+
+fn main() {
+  units = Units { processor: 16, disk: 2, graphics: 2 }
+  bake = Demand { processor: 10, disk: 10, graphics: 10_000 }
+  preview = Demand { processor: 5 }
+  only_processor = Skips { disk: true, graphics: true }
+
+  var server = Pipeline<Text>.new(depth: 40, units: units)
+  (bo, ann) = (server.add_client(), server.add_client())
+  server.submit(bo, "bake", bake, now: 0)
+  server.submit(ann, "preview", preview, now: 0, skips: only_processor)
+  for unit in 0..units.processor {
+    if server.start_unit(:processor, unit, now: 0) is some(name) {
+      Console.print("Processor {unit} begins the {name}")
+    }
+  }
+
+  // An item comes back from the last resource that it visits.
+  if server.finish_unit(:processor, 1, ticks: 5) is some(completed) {
+    Console.print("The {completed.item} is done")
+  }
+
+  // A replay shows which hardware is short.
+  jobs = List.filled(6, ServerJob { job: Job { client: 0, estimate: bake, actual: bake } })
+  waits = replay.run_server([Weights {}], jobs, depth: 40, units: units).waits[0]
+  Console.print("Six bakes wait {waits.disk} for a disk, and {waits.graphics} for graphics")
+}
+```
+
+Units are numbered from 0, and `start` and `finish` mean unit 0. Items can overtake each other, even
+within one client. Naming a unit that doesn't exist fails with `UnknownUnit`, and finishing one that
+has no item with `IdleUnit` (or `NotRunning`, from `finish`). `run_server` fails with
+`SkippedButConsumed` if a job consumes ticks of a resource that it skips. None of them changes
+anything.
+
+### Choosing a depth
+The depth limits all the items in flight, whether they're on a unit or queued for one, even if that
+leaves units idle. **Begin with twice the number of units in all,** which is 40 above, and replay
+your own jobs. With less than the number of units, they can never all work at once. This is that
+server with two busy clients, one leaning on the processors and one on graphics:
+
+| Depth | 3 | 8 | 20 | 40 |
+|-|-|-|-|-|
+| Processors in use | 16% | 42% | 97% | 100% |
+| Graphics engines in use | 15% | 41% | 94% | 97% |
+| Mean wait for graphics, where an item takes about 100 | 0 | 0 | 70 | 121 |
+
+- Raise it while units stand idle beside waiting work. Once they don't, more only lengthens the
+  queues for the disk and graphics, which go by the order of admission and not by fair shares.
+- A skip doesn't get an item past the depth. If bakes that are queued for graphics have taken every
+  place, a preview waits until one of them completes.
+
 ## Wrong estimates
-These are results of tests, with two clients. Unless it says otherwise, their items all consume the
-same and complete in order.
+These are results of tests, with two clients and single units. Unless it says otherwise, their items
+all consume the same and complete in order.
 - **To be sure of your share, keep at least `depth` items outstanding** (waiting or in flight).
   Another client's estimates then cost you no more than 2 × `depth` turns over a run.
 - **With fewer, another client's wrong estimates can take nearly all of your share.** Whenever you
@@ -89,8 +153,13 @@ bench/main.stet times an item's submission, admission and correction together, w
 |-|-|-|-|-|
 | Time for an item | 80 ns | 90 ns | 200 ns | 900 ns |
 
-That's for items that complete in order, as a `Pipeline`'s do at any depth. Completing one out of
-order also takes up to about 2 ns for each of its client's items in flight.
+That's for items that complete in order, as a `Pipeline`'s do at any depth if it has single units
+and no skips. bench/stages.stet times that pipeline and its replay. Completing an item out of order
+also takes up to about 2.5 ns for each of its client's items in flight.
+
+bench/server.stet replays a million jobs from 100 clients on 1,024 processors, 16 disks and 16
+graphics engines, at a depth of 2,000, in about a second. If one client holds all 2,000 places and
+its items keep overtaking each other, that becomes five seconds, and it grows with the depth.
 
 ## What's proved
 For each call of the `Scheduler`:
@@ -99,10 +168,11 @@ For each call of the `Scheduler`:
   older next item.
 - Submitting puts an item at the back of its client's queue, and an admitted item comes from the
   front. Nothing else changes a queue.
+- A tick's price is divided by the client's weight times the resource's units, and rounded down.
 - A charge is the largest weighted demand, or the client's cheapest tick for a demand of nothing,
   and is never zero. A correction adds all of an underestimate, and refunds no more than was
   overestimated.
-- The reported bottleneck is a resource with the largest weighted use, by the weights as rounded.
+- The reported bottleneck is a resource with the largest weighted use, by the prices as rounded.
 - A client that had nothing waiting resumes no earlier than the virtual time, which never goes back.
 - The virtual time moves only to an admitted item's virtual start or, when all work is done, to the
   latest clock that a client had with nothing in flight. Then nobody is in debt. A client is never
@@ -123,27 +193,34 @@ For any run of calls in which tickets go back to their own scheduler, in any ord
   `depth` items admitted ahead of it, whatever that one estimates or consumes, even nothing.
 - A waiting client whose clock is still ahead of the virtual time is in debt. Another client gets at
   most 3 × `depth` items ahead of it, plus as many of that one's cheapest ticks as fit in the debt.
-  So with weights of 1, a debt of 100 ticks allows up to 100 more.
+  So with weights of 1 and single units, a debt of 100 ticks allows up to 100 more.
 
 Those two limit the number of items, and not their length. They're for each other client, so keep an
 artist's retries under one id. They start afresh if a correction moves the waiting client's own
 clock on.
 
-For the `Pipeline`:
-- Items go through the three resources in turn, in the order of admission, and `start` gives a free
-  resource an item whenever one is ready for it.
-- Over any run, whenever a client has nothing in flight, its recorded use is the ticks that `finish`
-  was given for its items.
+For the `Pipeline`, with any units and skips:
+- A busy unit gets nothing, and an item is on one unit at a time. A free processor gets an item
+  whenever there's room and work. A free disk or graphics unit gets one whenever one is ready for
+  it, and that's the one that was admitted earliest.
+- An item that comes out has visited each resource that it doesn't skip exactly once, in turn. It
+  comes out as soon as it finishes the last. It never queues at one that it skips, and has no ticks
+  from there.
+- Naming a unit that doesn't exist, or finishing one that has no item, fails and changes nothing.
+- Over any run, whenever a client has nothing in flight, its recorded use is the ticks that its own
+  items were finished with, however they overtook each other.
+- With single units and no skips, items go through the three resources in the order of admission.
 
 The proofs are about calls that return, and were made with numbers and ids as the items.
 
 ## What's only tested
 - That shares come out fair over a run, and all that's under Wrong estimates (tests/fairness.tests).
 - That valid calls don't panic, short of the overflow above, which was measured by hand.
-  tests/model.tests also compares every step with a plain version.
-- That a weight is rounded by less than two parts in a million, and which resource wins a tie for
-  the bottleneck.
-- The replay, which replay.tests compares with a plain version.
+  tests/model.tests and tests/units.tests also compare every step with a plain version.
+- How far a price is rounded, and which resource wins a tie for the bottleneck.
+- The replay and its waits, which replay.tests and tests/server.tests compare with plain versions.
+- What's under Choosing a depth (tests/depth.tests), and that the million jobs take under ten
+  seconds (test/large_server.sh).
 
 ## What's checked at run time
 Overflow and indexes are checked, and panic. An id or a ticket from another scheduler is a caller's
