@@ -4,12 +4,13 @@
 None.
 
 ## Rules that must always hold
-1. The next item admitted is the waiting one with the earliest virtual start.
+1. The next item admitted is the waiting one with the earliest virtual start, among the clients that
+   aren't paused.
 2. My items are admitted in the order that I submitted them, each exactly once.
 3. An item costs me its largest weighted demand, and a wrong estimate never makes it cheaper. No
    item is free: a demand of no ticks, estimated or consumed, costs what one tick does on the
    resource where my weight times the number of units is greatest.
-4. Being idle never builds up credit.
+4. Being idle never builds up credit, and nor does being paused.
 5. After corrections, my recorded use of each resource is the ticks that my own items really
    consumed, however items overtake each other, and that may be none.
 6. Nobody can shut me out by giving wrong estimates, or with an endless supply of items that consume
@@ -18,6 +19,9 @@ None.
 8. A unit has one item at a time, and a free one is never refused while an item is ready for it.
 9. My item visits each resource that it doesn't skip exactly once, in turn, and never queues at one
    that it skips.
+10. While I'm paused, none of my items is admitted, and the others are served just as if I had
+    nothing waiting.
+11. Pausing and resuming never loses, repeats or reorders my items.
 
 ## Other rules
 - Each client has a weight for each resource, and a demand is divided by that weight times the
@@ -28,8 +32,11 @@ None.
   the bottleneck come from the real ticks.
 - The reported waiting time runs from an item's submission to its admission, and leaves out the
   waits between resources.
-- A client is idle whenever it has nothing waiting, even with items in flight. So one with a short
-  queue isn't given back the turns that it missed, and can lose nearly all of its share.
+- A client is idle whenever it's paused or has nothing waiting, even with items in flight. So one
+  with a short queue isn't given back the turns that it missed, and can lose nearly all of its
+  share.
+- A resumed client carries on where it left off in its queue. Its clock is brought up to the virtual
+  time like any idle client's, by rule 4, so even the briefest pause can cost it a refund's lead.
 - Estimates aren't capped below the 2^56 ticks that a demand can hold. An overestimate can move the
   virtual time on for good, and an overflow of it panics.
 - An overestimate's place in the queue is given back only as far as the work that was still in
@@ -41,8 +48,11 @@ None.
   items charged from the same points as before. What it would have lost by idling stays lost.
 - An underestimate is added to the client's clock in full when the item completes, even if the
   client has been idle since.
-- Of two items with the same virtual start, the one that was submitted first is admitted first.
-- When nothing is waiting or in flight, all debts are forgotten, and every client starts level.
+- Of two items with the same virtual start, the one that was submitted first is admitted first, even
+  if it was held by a pause.
+- When nothing is in flight and only paused clients have items waiting, if any do, all debts are
+  forgotten, and every client starts level. That includes the paused ones, and a pause can bring it
+  about.
 - A free disk or graphics unit takes the ready item that was admitted earliest, whichever was ready
   first.
 - An estimate of no ticks isn't a skip. Ticks estimated for a skipped resource are charged, and
