@@ -1,7 +1,7 @@
 // The clients that have work waiting, ordered by the virtual start of each one's next item.
 //
-// It's a heap that knows where each client is. The prelude's Heap can't move an entry, and a
-// correction has to.
+// It's a heap that knows where each client is. The prelude's Heap can't move an entry, as a
+// correction has to, or remove one, as a pause does.
 part proofs/lineup
 
 import ./resources { VirtualTime }
@@ -64,6 +64,21 @@ pub fn Lineup.remove_first(edit self) {
 
   last = @slots.entries.pop() else panic("the lineup is empty")
   if not @slots.entries.is_empty() { @slots.sift_down(0, last) }
+}
+
+// Removes the entry of a client that has one, wherever it is.
+pub fn Lineup.remove(edit self, client: Size) {
+  proved require @entry_of(client) is not none
+  claim never panics
+  claim @changes_only(old self, client, none)
+
+  at = @slots.positions[client]
+  removed = @slots.entries[at]
+  last = @slots.entries.pop() else panic("the lineup is empty")
+  if at == @slots.entries.size { return }
+
+  // The last entry may come from another branch, so it can belong above the hole.
+  if last.is_before(removed) { @slots.sift_up(at, last) } else { @slots.sift_down(at, last) }
 }
 
 // Replaces the first entry with another for the same client.

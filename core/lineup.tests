@@ -35,6 +35,18 @@ test "an entry can move either way" {
   expect lineup.drain() == [6, 1, 2, 3, 4, 5, 7, 0]
 }
 
+test "any entry can be removed, and the rest keep their order" {
+  // The last entry is on an early branch, so it has to rise if it fills a hole on a late one.
+  starts = [0, 50, 1, 60, 70, 51, 52, 53, 54, 2, 3, 4, 5]
+  var lineup = lineup_for(starts.size)
+  for client, start in starts { lineup.insert(Entry { start, number: client, client }) }
+
+  removed = each(0..starts.size)
+  lineup.remove(removed)
+  order = [0, 2, 9, 10, 11, 12, 1, 5, 6, 7, 8, 3, 4]
+  expect lineup.drain() == order.filter(client => client != removed)
+}
+
 test "it agrees with a list that's searched for its minimum" {
   clients = each(1, 2, 5, 6, 22, 150)
   var rng = random.new(each(1, 2, 3)), lineup = lineup_for(clients), plain = List<Entry>()
@@ -50,6 +62,9 @@ test "it agrees with a list that's searched for its minimum" {
         lineup.insert(Entry { start, number, client })
         plain.push(Entry { start, number, client })
       }
+    } else if rng.below(3) == 0 and plain.find_where(entry => entry.client == client) is some(at) {
+      lineup.remove(client)
+      _ = plain.remove(at)
     } else if plain.find_min_by(entry => (entry.start, entry.number)) is some(at) {
       if rng.below(2) == 0 {
         lineup.remove_first()
