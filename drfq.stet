@@ -87,6 +87,7 @@ internal data Waiting<T: Owned> {
 type Client<T: Owned> {
   account: Account,
   queue: Deque<Waiting<T>>,
+  is_paused: Bool = false,
   in_flight: Size = 0,
   completed: Int = 0,
   total_wait: i128 = 0,
@@ -97,11 +98,13 @@ type Client<T: Owned> {
 pub type Scheduler<T: Owned> {
   pub readonly depth: Depth,
   pub readonly units: Units,
+
+  // This counts the items of paused clients too, so it doesn't say that `admit` will return one.
   pub readonly waiting: Size = 0,
   pub readonly in_flight: Size = 0,
 
-  // Where a client that had nothing waiting joins. It's the latest virtual start that has been
-  // admitted, or the latest virtual finish once all work is done.
+  // Where a client that was paused or had nothing waiting joins. It's the latest virtual start that
+  // has been admitted, or the latest virtual finish once all work is done but what's paused.
   pub readonly virtual_time: VirtualTime = 0,
 
   // How far back a refund can reach. It follows the virtual starts of the items that complete.
@@ -207,7 +210,7 @@ internal fn Scheduler.enqueue(
   // Room is made now so that `admit` needn't allocate.
   client.account.make_room(min(client.in_flight + client.queue.size + 1, @depth))
   number = @next_number
-  if client.queue.is_empty() {
+  if client.queue.is_empty() and not client.is_paused {
     client.account.wake(@virtual_time)
     @lineup.insert(Entry { start: client.account.clock.start, number, client: id.index })
   }
@@ -217,8 +220,8 @@ internal fn Scheduler.enqueue(
   @waiting += 1
 }
 
-// Admits the waiting item with the earliest virtual start, and charges its estimate. Returns none
-// if nothing is waiting, or `depth` items are in flight.
+// Admits the waiting item with the earliest virtual start, and charges its estimate. It passes over
+// paused clients, and returns none if no other has an item or `depth` items are in flight.
 pub fn Scheduler.admit(edit self, now: Time) -> (T, Ticket)? fails ClockWentBack {
   claim never allocates
   claim fails == (now < old @time)
@@ -357,14 +360,50 @@ pub fn Scheduler.complete(edit self, take ticket: Ticket, actual: Demand) {
   client.in_flight -= 1
   client.completed += 1
   start = client.account.clock.start
-  if start != estimated_start and not client.queue.is_empty() {
+  if start != estimated_start and not client.queue.is_empty() and not client.is_paused {
     @lineup.move(ticket.client.index, start)
   }
 
   if client.in_flight == 0 { @latest_finish = max(@latest_finish, start) }
   @horizon = max(@horizon, ticket.virtual_start)
   @in_flight -= 1
-  if @in_flight == 0 and @waiting == 0 { @virtual_time = max(@virtual_time, @latest_finish) }
+  @forget_debts_if_idle()
+}
+
+// Holds the client's waiting items, and any that it submits, until it's resumed. Those in flight go
+// on. Pausing a client that's already paused changes nothing.
+pub fn Scheduler.pause(edit self, id: ClientId) {
+  require id.index < @clients.size
+
+  edit client = @clients[id.index]
+  if client.is_paused { return }
+  client.is_paused = true
+  if client.queue.is_empty() { return }
+  @lineup.remove(id.index)
+  @forget_debts_if_idle()
+}
+
+// Lets the client's items be admitted again, from the oldest. The pause counts as idle time, so the
+// turns that it missed aren't made up. Resuming a client that isn't paused changes nothing.
+pub fn Scheduler.resume(edit self, id: ClientId) {
+  require id.index < @clients.size
+
+  edit client = @clients[id.index]
+  if not client.is_paused { return }
+  client.is_paused = false
+  oldest = client.queue.first() else return
+  client.account.wake(@virtual_time)
+  @lineup.insert(Entry {
+    start: client.account.clock.start,
+    number: oldest.number,
+    client: id.index,
+  })
+}
+
+pub fn Scheduler.is_paused(self, id: ClientId) -> Bool {
+  require id.index < @clients.size
+
+  @clients[id.index].is_paused
 }
 
 pub fn Scheduler.report(self, id: ClientId) -> Report {
@@ -402,6 +441,13 @@ fn Scheduler.count_admission(edit self) {
   }
 
   @admitted_in_round += 1
+}
+
+// Held items don't count as work, or a long pause would keep the other clients' debts alive.
+fn Scheduler.forget_debts_if_idle(edit self) {
+  if @in_flight == 0 and @lineup.first() is none {
+    @virtual_time = max(@virtual_time, @latest_finish)
+  }
 }
 
 fn Scheduler.advance_clock(edit self, now: Time) {

@@ -26,7 +26,7 @@ pub fn Account.make_room(edit self, count: Size) {
   @clock.make_room(count)
 }
 
-// Brings a client that had nothing waiting up to the present. It keeps a debt, but no credit.
+// Brings a client that was idle or paused up to the present. It keeps a debt, but no credit.
 pub fn Account.wake(edit self, virtual_time: VirtualTime) {
   claim @clock.start == max(old @clock.start, virtual_time)
   claim @clock.charges == old @clock.charges + [Charge { from: virtual_time }]

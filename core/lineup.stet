@@ -1,4 +1,5 @@
-// The clients that have work waiting, ordered by the virtual start of each one's next item.
+// The unpaused clients that have work waiting, ordered by the virtual start of each one's next
+// item.
 //
 // It's a heap that knows where each client is. The prelude's Heap can't move an entry, as a
 // correction has to, or remove one, as a pause does.
