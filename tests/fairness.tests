@@ -111,6 +111,24 @@ test "a client that trickles in small items doesn't save up turns" {
   expect longest_gap(server.run(200), busy) <= 2 * depth
 }
 
+test "a client can't shut another out by pausing and resuming" {
+  depth = each(1, 3, 8)
+  var server = Server(depth), served = List<ClientId>()
+  (fidget, steady) = (server.scheduler.add_client(), server.scheduler.add_client())
+  server.submit(fidget, 1000, estimate: each(0, 10, 5000), actual: 10)
+  server.submit(steady, 1000, estimate: 10, actual: 10)
+  (turns_paused, turns_resumed) = each((0, 1), (1, 1), (100, 100))
+  while served.size < 600 {
+    server.scheduler.pause(fidget)
+    served += server.run(turns_paused)
+    server.scheduler.resume(fidget)
+    served += server.run(turns_resumed)
+  }
+
+  expect longest_gap(served, steady) <= 2 * depth
+  expect served.count(client => client == fidget) <= served.size / 2 + depth
+}
+
 test "being idle with an item in flight earns nothing when that item is refunded" {
   var server = Server(2)
   (sleeper, busy) = (server.scheduler.add_client(), server.scheduler.add_client())

@@ -18,7 +18,7 @@ data Item {
 }
 
 data Charge { from: i128 = 0, cost: i128 = 0 }
-data PlainClient { weights: Weights, charges: List<Charge> = [] }
+data PlainClient { weights: Weights, charges: List<Charge> = [], is_paused: Bool = false }
 
 // The latest that any charge's starting point comes to, with its cost and all the later ones.
 fn PlainClient.finish(self) -> i128 {
@@ -63,12 +63,36 @@ fn Plain.count(self, status: Status) -> Int { @items.count(item => item.status =
 
 fn Plain.virtual_time(self) -> i128 { max(@drained_at, largest(@items.map(item => item.start))) }
 
-fn Plain.submit(edit self, client: Size, estimate: Demand, now: Int) {
-  if not @items.any(item => item.client == client and item.status == :waiting) {
+// A paused client is treated as if it had nothing waiting.
+fn Plain.is_admissible(self, item: Item) -> Bool {
+  item.status == :waiting and not @clients[item.client].is_paused
+}
+
+fn Plain.is_busy(self, client: Size) -> Bool {
+  @items.any(item => item.client == client and @is_admissible(item))
+}
+
+// Follows a step, by which a client may have stopped being idle, or all work may have run out.
+fn Plain.catch_up(edit self, client: Size, was_busy: Bool) {
+  if @is_busy(client) and not was_busy {
     @clients[client].charges.push(Charge { from: @virtual_time() })
   }
 
+  if not @items.any(item => item.status == :in_flight or @is_admissible(item)) {
+    @drained_at = largest(@clients.map(each => each.finish()))
+  }
+}
+
+fn Plain.submit(edit self, client: Size, estimate: Demand, now: Int) {
+  was_busy = @is_busy(client)
   @items.push(Item { client, demand: estimate, submitted_at: now })
+  @catch_up(client, was_busy)
+}
+
+fn Plain.set_paused(edit self, client: Size, is_paused: Bool) {
+  was_busy = @is_busy(client)
+  @clients[client].is_paused = is_paused
+  @catch_up(client, was_busy)
 }
 
 // Returns the item's position in the list.
@@ -76,7 +100,7 @@ fn Plain.admit(edit self, now: Int) -> Int? {
   if @count(:in_flight) == @depth { return none }
   var candidates = List<(i128, Int)>()
   for at, item in @items {
-    if item.status == :waiting { candidates.push((@clients[item.client].finish(), at)) }
+    if @is_admissible(item) { candidates.push((@clients[item.client].finish(), at)) }
   }
 
   (start, chosen) = try candidates.min()
@@ -109,9 +133,7 @@ fn Plain.complete(edit self, at: Int, actual: Demand) {
     client.charges[item.charge].cost += excess
   }
 
-  if @count(:completed) == @items.size {
-    @drained_at = largest(@clients.map(each => each.finish()))
-  }
+  @catch_up(item.client, was_busy: @is_busy(item.client))
 }
 
 fn Plain.report(self, client: Size) -> Report {
@@ -137,7 +159,7 @@ fn Plain.report(self, client: Size) -> Report {
 }
 
 // A step's first number picks a client, or an item in flight.
-type Step = submit(u8, [u8; 3]) | admit | complete(u8, [u8; 3]) | wait(u8)
+type Step = submit(u8, [u8; 3]) | admit | complete(u8, [u8; 3]) | wait(u8) | pause(u8) | resume(u8)
 
 fn demand_of(ticks: [u8; 3]) -> Demand {
   Demand { processor: ticks[0], disk: ticks[1], graphics: ticks[2] }
@@ -175,12 +197,23 @@ fn compare(depth: Int, units: Units, weights: [Weights], steps: [Step]) {
         plain.complete(at, demand_of(actual))
       }
       :wait(ticks) => now += ticks
+      :pause(pick) => {
+        scheduler.pause(ids[pick % ids.size])
+        plain.set_paused(pick % ids.size, true)
+      }
+      :resume(pick) => {
+        scheduler.resume(ids[pick % ids.size])
+        plain.set_paused(pick % ids.size, false)
+      }
     }
 
     expect scheduler.virtual_time == plain.virtual_time()
     expect scheduler.waiting == plain.count(:waiting)
     expect scheduler.in_flight == plain.count(:in_flight)
-    for client, id in ids { expect scheduler.report(id) == plain.report(client) }
+    for client, id in ids {
+      expect scheduler.report(id) == plain.report(client)
+      expect scheduler.is_paused(id) == plain.clients[client].is_paused
+    }
   }
 }
 
@@ -201,6 +234,7 @@ test "it agrees with the plain version on several units" (
 test "it agrees with the plain version over long runs" {
   (clients, depth) = each((2, 1), (2, 4), (5, 8), (24, 3))
   ticks_below = each(3, 256)
+  has_pauses = each(false, true)
   var rng = random.new(each(1, 2)), weights = List<Weights>(), steps = List<Step>()
   for _ in 0..clients {
     weights.push(Weights { disk: rng.between(1, 3), graphics: rng.between(1, 19) })
@@ -219,6 +253,11 @@ test "it agrees with the plain version over long runs" {
       2 | 3 | 5 | 6 | 7 => :admit
       else => :complete(pick, ticks)
     })
+
+    if has_pauses and rng.below(3) == 0 {
+      client = u8(rng.below(clients))
+      steps.push(if rng.below(3) == 0 { :pause(client) } else { :resume(client) })
+    }
   }
 
   compare(depth, each(Units {}, Units { processor: 16, disk: 2, graphics: 3 }), weights, steps)

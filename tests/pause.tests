@@ -1,5 +1,5 @@
 // Pausing and resuming, as a caller sees them.
-import drfq { ClientId, Demand, Scheduler, Usage }
+import drfq { ClientId, Demand, Scheduler, Ticket, Usage }
 
 const bake = Demand { processor: 100 }
 
@@ -125,4 +125,38 @@ test "held items don't keep another client in debt" {
   submit(edit scheduler, bo, "b1 b2")
   submit(edit scheduler, scheduler.add_client(), "c1 c2")
   expect run(edit scheduler) == "b1 c1 b2 c2"
+}
+
+type Step = submit(Bool, u8) | admit | complete(u8, u8)
+
+// Ann's first item is admitted, and she's paused with `held` more, to which she keeps adding. Two
+// others take the steps. Returns the client and virtual start of each admission.
+fn others_admissions(depth: Int, held: Size, steps: [Step]) -> List<(ClientId, i128)> {
+  var scheduler = Scheduler<Text>.new(depth), admissions = List<(ClientId, i128)>()
+  ids = [scheduler.add_client(), scheduler.add_client()]
+  ann = scheduler.add_client()
+  submit(edit scheduler, ann, "a ".repeat(1 + held))
+  (_, first) = scheduler.admit(0) else panic("there's room")
+  var flying: List<Ticket> = [first]
+  if held > 0 { scheduler.pause(ann) }
+  for step in steps {
+    if held > 0 { submit(edit scheduler, ann, "a") }
+    match step {
+      :submit(client, ticks) => scheduler.submit(ids[Int(client)], "", Demand { disk: ticks }, 0)
+      :admit => if scheduler.admit(0) is some((_, ticket)) {
+        admissions.push((ticket.client, ticket.virtual_start))
+        flying.push(ticket)
+      }
+      :complete(pick, ticks) => if not flying.is_empty() {
+        scheduler.complete(flying.remove(pick % flying.size), Demand { disk: ticks })
+      }
+    }
+  }
+
+  admissions
+}
+
+test "the others are served just as if a paused client had nothing waiting" (steps: List<Step>) {
+  depth = each(1, 3)
+  expect others_admissions(depth, held: 2, steps) == others_admissions(depth, held: 0, steps)
 }
