@@ -137,6 +137,14 @@ pub fn Pipeline.submit(
   @scheduler.enqueue(id, item, estimate, skips, now)
 }
 
+// Holds the client's items that haven't been admitted. The rest go on through the resources.
+pub fn Pipeline.pause(edit self, id: ClientId) { @scheduler.pause(id) }
+
+// A free processor may have an item afterward, so start it again.
+pub fn Pipeline.resume(edit self, id: ClientId) { @scheduler.resume(id) }
+
+pub fn Pipeline.is_paused(self, id: ClientId) -> Bool { @scheduler.is_paused(id) }
+
 pub fn Pipeline.report(self, id: ClientId) -> Report { @scheduler.report(id) }
 
 // Returns the item that a unit should begin, or none if it's busy or nothing is ready for it. An

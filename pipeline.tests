@@ -127,6 +127,32 @@ test "ticks that are estimated for a skipped resource are just a wrong estimate"
   expect pipeline.report(ann).used == Usage { processor: 1, graphics: 7 }
 }
 
+test "a paused client's item in flight goes on, and its next is held" {
+  var pipeline = Pipeline<Text>.new(4, Units { processor: 2 })
+  ann = pipeline.add_client()
+  for name in ["a", "b"] {
+    pipeline.submit(ann, name, Demand { processor: 10, disk: 10, graphics: 10 }, 0)
+  }
+
+  expect pipeline.start_unit(:processor, 0, 0) == "a"
+  pipeline.pause(ann)
+  expect pipeline.is_paused(ann)
+  expect pipeline.start_unit(:processor, 1, 0) is none
+
+  expect pipeline.finish(:processor, 7) is none
+  expect pipeline.start(:disk, 0) == "a"
+  expect pipeline.finish(:disk, 8) is none
+  expect pipeline.start(:graphics, 0) == "a"
+  expect pipeline.finish(:graphics, 9)?.item == "a"
+  report = pipeline.report(ann)
+  expect report.completed == 1 and report.waiting == 1
+  expect report.used == Usage { processor: 7, disk: 8, graphics: 9 }
+
+  pipeline.resume(ann)
+  expect not pipeline.is_paused(ann)
+  expect pipeline.start_unit(:processor, 1, 0) == "b"
+}
+
 type Step = start(Resource) | finish(Resource, u8)
 
 // What the test has seen of one resource. An item is its client's index and its own number.

@@ -29,6 +29,19 @@ fn Pair.submit(edit self, client: Size, estimate: Demand, skips: Skips) {
   @routes.push(route)
 }
 
+fn Pair.set_paused(edit self, client: Size, is_paused: Bool) {
+  id = @ids[client]
+  if is_paused {
+    @pipeline.pause(id)
+    @scheduler.pause(id)
+  } else {
+    @pipeline.resume(id)
+    @scheduler.resume(id)
+  }
+
+  expect @pipeline.is_paused(id) == is_paused
+}
+
 fn Pair.find(self, resource: Resource, unit: Int?) -> Size? {
   @trips.find_where(trip => trip.route[0] == resource and trip.unit == unit)
 }
@@ -82,7 +95,12 @@ fn Pair.finish(edit self, resource: Resource, unit: Int, ticks: u8) {
 }
 
 type Small = Int where 0 <= it <= 2
-type Step = submit(Bool, [u8; 3], Skips) | start(Resource, Small) | finish(Resource, Small, u8)
+
+type Step =
+  | submit(Bool, [u8; 3], Skips)
+  | start(Resource, Small)
+  | finish(Resource, Small, u8)
+  | set_paused(Bool, Bool)
 
 fn compare(depth: Int, counts: [Int; 3], steps: [Step]) {
   units = Units { processor: counts[0], disk: counts[1], graphics: counts[2] }
@@ -100,12 +118,14 @@ fn compare(depth: Int, counts: [Int; 3], steps: [Step]) {
       }
       :start(resource, unit) => pair.start(resource, unit)
       :finish(resource, unit, ticks) => pair.finish(resource, unit, ticks)
+      :set_paused(client, is_paused) => pair.set_paused(Int(client), is_paused)
     }
 
     pair.now += 1
     for id in pair.ids { expect pair.pipeline.report(id) == pair.scheduler.report(id) }
   }
 
+  for client in 0..2 { pair.set_paused(client, false) }
   while pair.scheduler.waiting + pair.scheduler.in_flight > 0 {
     for resource in Resource.all {
       for unit in 0..counts[Int(resource)] {
@@ -128,6 +148,7 @@ test "it agrees with the plain version" (depth: u8, extra: [Small; 3], steps: Li
 // Generated lists are short, and seldom let many items overtake each other.
 test "it agrees with the plain version over long runs" {
   var rng = random.new(each(1, 2)), steps = List<Step>()
+  has_pauses = each(false, true)
   for _ in 0..2000 {
     (resource, unit, ticks) = (Resource.all[rng.below(3)], rng.below(3), u8(rng.below(256)))
     skips = Skips { disk: rng.below(3) == 0, graphics: rng.below(3) == 0 }
@@ -136,6 +157,10 @@ test "it agrees with the plain version over long runs" {
       1..=3 => :start(resource, unit)
       else => :finish(resource, unit, ticks)
     })
+
+    if has_pauses and rng.below(20) == 0 {
+      steps.push(:set_paused(rng.below(2) == 0, rng.below(2) == 0))
+    }
   }
 
   compare(each(2, 30), each([1, 1, 1], [3, 1, 2], [3, 3, 1]), steps)
