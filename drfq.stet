@@ -126,11 +126,11 @@ pub type Scheduler<T: Owned> {
   claim @in_flight <= @depth
   // Nobody is charged from a point that the virtual time hasn't reached.
   claim 0 <= @horizon <= @virtual_time and @round_start <= @virtual_time
-  // Once all work is done, nobody is in debt.
+  // Once all work is done but what's paused, nobody is in debt.
   claim every client in @clients {
     client.in_flight > 0 or client.account.clock.start <= max(@virtual_time, @latest_finish)
   }
-  claim if @in_flight == 0 and @waiting == 0 {
+  claim if @in_flight == 0 and not @has_work() {
     @latest_finish <= @virtual_time
       and every client in @clients { client.account.clock.start <= @virtual_time }
   }
@@ -139,7 +139,7 @@ pub type Scheduler<T: Owned> {
   claim every pub method except [add_client] { @clients.size == old @clients.size }
   claim @in_flight == @clients.sum(client => client.in_flight)
   claim @waiting == @clients.sum(client => client.queue.size)
-  // The lineup holds exactly the clients that have work waiting, at their present clocks.
+  // The lineup holds exactly the unpaused clients that have work waiting, at their present clocks.
   claim @lineup.clients() == @clients.size
   claim every index, client in @clients { @lineup.entry_of(index) == entry_for(client, index) }
   // A new item is numbered after all that are waiting, and none of them is from the future.
@@ -170,7 +170,7 @@ pub fn Scheduler.add_client(edit self, weights: Weights = Weights {}) -> ClientI
   claim identical(@account(result), Account(weights, @units)) and @queue(result).size == 0
   claim @tally(result) == Tally { total_wait: 0, longest_wait: 0, in_flight: 0, completed: 0 }
   claim @keeps_others(old self, result) and @clocks() == (old self).clocks()
-  claim @time == old @time
+  claim @time == old @time and not @is_paused(result)
 
   @clients.push(Client { account: Account(weights, @units), queue: Deque() })
   @lineup.add_client()
@@ -233,18 +233,23 @@ pub fn Scheduler.admit(edit self, now: Time) -> (T, Ticket)? fails ClockWentBack
 
   // It admits whenever there's room and work.
   claim if succeeds {
-    (result is not none)
-      == (old @in_flight < @depth and any client in old @clients { client.queue.size > 0 })
+    (result is not none) == (old @in_flight < @depth and (old self).has_work())
+  }
+
+  // A paused client's item is never admitted.
+  claim if succeeds and result is some((_, ticket)) {
+    not (old self).is_paused(ticket.client) and not @is_paused(ticket.client)
   }
 
   claim @in_flight == old @in_flight + if succeeds and result is not none { 1 } else { 0 }
 
-  // No client that's waiting has an earlier virtual start, or the same one and an older item.
+  // No unpaused client has an earlier virtual start, or the same one and an older item.
   claim if succeeds and result is some((_, ticket)) {
     number = (old self).queue(ticket.client)[0].number
     ticket.virtual_start == (old self).account(ticket.client).clock.start
       and every rival in old @clients {
         rival.queue.size == 0
+          or rival.is_paused
           or (ticket.virtual_start, number)
             <= (rival.account.clock.start, rival.queue.items()[0].number)
       }
@@ -331,6 +336,7 @@ pub fn Scheduler.complete(edit self, take ticket: Ticket, actual: Demand) {
   claim never allocates
   claim @account(id).is_corrected((old self).account(id), (old ticket).charge, estimate, actual)
   claim identical(@queue(id), (old self).queue(id)) and @keeps_others(old self, id)
+  claim @is_paused(id) == (old self).is_paused(id)
   claim @horizon == max(old @horizon, (old ticket).virtual_start)
   claim @round_start == old @round_start and @admitted_in_round == old @admitted_in_round
 
@@ -343,13 +349,7 @@ pub fn Scheduler.complete(edit self, take ticket: Ticket, actual: Demand) {
       old @latest_finish
     }
 
-  claim @virtual_time
-    == if @in_flight == 0 and @waiting == 0 {
-      max(old @virtual_time, @latest_finish)
-    } else {
-      old @virtual_time
-    }
-
+  claim @virtual_time == @virtual_time_after(old @virtual_time)
   claim @in_flight == old @in_flight - 1 and @time == old @time
   claim @tally(id)
     == Tally { ..tally, in_flight: tally.in_flight - 1, completed: tally.completed + 1 }
@@ -367,7 +367,9 @@ pub fn Scheduler.complete(edit self, take ticket: Ticket, actual: Demand) {
   if client.in_flight == 0 { @latest_finish = max(@latest_finish, start) }
   @horizon = max(@horizon, ticket.virtual_start)
   @in_flight -= 1
-  @forget_debts_if_idle()
+
+  // Held items don't count as work, or a long pause would keep the other clients' debts alive.
+  if @in_flight == 0 and @lineup.is_empty() { @virtual_time = max(@virtual_time, @latest_finish) }
 }
 
 // Holds the client's waiting items, and any that it submits, until it's resumed. Those in flight go
@@ -375,18 +377,30 @@ pub fn Scheduler.complete(edit self, take ticket: Ticket, actual: Demand) {
 pub fn Scheduler.pause(edit self, id: ClientId) {
   require id.index < @clients.size
 
+  claim @is_paused(id) and @keeps_items(old self, id)
+  claim identical(@account(id), (old self).account(id))
+  claim if (old self).is_paused(id) { identical(self, old self) }
+
+  // It may leave the server with nothing to do, as the last completion does.
+  claim @clocks()
+    == Clocks { ..(old self).clocks(), virtual_time: @virtual_time_after(old @virtual_time) }
+
   edit client = @clients[id.index]
   if client.is_paused { return }
   client.is_paused = true
   if client.queue.is_empty() { return }
   @lineup.remove(id.index)
-  @forget_debts_if_idle()
+  if @in_flight == 0 and @lineup.is_empty() { @virtual_time = max(@virtual_time, @latest_finish) }
 }
 
 // Lets the client's items be admitted again, from the oldest. The pause counts as idle time, so the
 // turns that it missed aren't made up. Resuming a client that isn't paused changes nothing.
 pub fn Scheduler.resume(edit self, id: ClientId) {
   require id.index < @clients.size
+
+  claim not @is_paused(id) and @keeps_items(old self, id) and @clocks() == (old self).clocks()
+  claim @wakes_if((old self).is_paused(id) and @queue(id).size > 0, old self, id)
+  claim if not (old self).is_paused(id) { identical(self, old self) }
 
   edit client = @clients[id.index]
   if not client.is_paused { return }
@@ -443,13 +457,6 @@ fn Scheduler.count_admission(edit self) {
   @admitted_in_round += 1
 }
 
-// Held items don't count as work, or a long pause would keep the other clients' debts alive.
-fn Scheduler.forget_debts_if_idle(edit self) {
-  if @in_flight == 0 and @lineup.first() is none {
-    @virtual_time = max(@virtual_time, @latest_finish)
-  }
-}
-
 fn Scheduler.advance_clock(edit self, now: Time) {
   if now < @time { fail ClockWentBack { latest: @time, given: now } }
   @time = now
@@ -485,8 +492,16 @@ internal spec fn Scheduler.tally(self, id: ClientId) -> Tally {
   Tally { total_wait, longest_wait, in_flight, completed }
 }
 
-// The item is at the back of its client's queue. A client that had nothing waiting starts no
-// earlier than the present, however long it was away.
+// Some client that isn't paused has an item waiting.
+internal spec fn Scheduler.has_work(self) -> Bool {
+  any client in @clients { not client.is_paused and client.queue.size > 0 }
+}
+
+spec fn Scheduler.virtual_time_after(self, before: VirtualTime) -> Int {
+  if @in_flight == 0 and not @has_work() { max(before, @latest_finish) } else { before }
+}
+
+// The item is at the back of its client's queue, even if that client is paused.
 spec fn Scheduler.has_queued(
   self,
   before: Scheduler<T>,
@@ -497,21 +512,36 @@ spec fn Scheduler.has_queued(
   now: Time,
 ) -> Bool {
   added = Waiting { item, estimate, skips, number: before.next_number, submitted_at: now }
-  (clock, old_clock) = (@account(id).clock, before.account(id).clock)
   identical(@queue(id), before.queue(id) + [added])
     and @keeps_others(before, id)
     and @clocks() == before.clocks()
-    and @account(id).used == before.account(id).used
-    and @account(id).prices == before.account(id).prices
     and @in_flight == before.in_flight
     and @tally(id) == before.tally(id)
     and @time == now
-    and if before.queue(id).size == 0 {
+    and @is_paused(id) == before.is_paused(id)
+    and @wakes_if(before.queue(id).size == 0 and not before.is_paused(id), before, id)
+}
+
+// A client that was idle or paused starts no earlier than the present, however long it was away.
+spec fn Scheduler.wakes_if(self, is_back: Bool, before: Scheduler<T>, id: ClientId) -> Bool {
+  (clock, old_clock) = (@account(id).clock, before.account(id).clock)
+  @account(id).used == before.account(id).used
+    and @account(id).prices == before.account(id).prices
+    and if is_back {
       clock.start == max(old_clock.start, @virtual_time)
         and clock.charges == old_clock.charges + [Charge { from: @virtual_time }]
     } else {
       clock.start == old_clock.start and clock.charges == old_clock.charges
     }
+}
+
+// Nobody's items are lost, repeated or reordered, and their waits go on.
+internal spec fn Scheduler.keeps_items(self, before: Scheduler<T>, id: ClientId) -> Bool {
+  identical(@queue(id), before.queue(id))
+    and @tally(id) == before.tally(id)
+    and @keeps_others(before, id)
+    and @in_flight == before.in_flight
+    and @time == before.time
 }
 
 spec fn Scheduler.keeps_others(self, before: Scheduler<T>, id: ClientId) -> Bool {
@@ -521,6 +551,7 @@ spec fn Scheduler.keeps_others(self, before: Scheduler<T>, id: ClientId) -> Bool
 }
 
 spec fn entry_for<T: Owned>(client: Client<T>, index: Size) -> Entry? {
+  if client.is_paused { return none }
   oldest = try client.queue.items().first()
   Entry { start: client.account.clock.start, number: oldest.number, client: index }
 }

@@ -138,10 +138,20 @@ pub fn Pipeline.submit(
 }
 
 // Holds the client's items that haven't been admitted. The rest go on through the resources.
-pub fn Pipeline.pause(edit self, id: ClientId) { @scheduler.pause(id) }
+pub fn Pipeline.pause(edit self, id: ClientId) {
+  claim identical(self, Pipeline { ..old self, scheduler: @scheduler })
+  claim @is_paused(id) and @scheduler.keeps_items(old @scheduler, id)
+
+  @scheduler.pause(id)
+}
 
 // A free processor may have an item afterward, so start it again.
-pub fn Pipeline.resume(edit self, id: ClientId) { @scheduler.resume(id) }
+pub fn Pipeline.resume(edit self, id: ClientId) {
+  claim identical(self, Pipeline { ..old self, scheduler: @scheduler })
+  claim not @is_paused(id) and @scheduler.keeps_items(old @scheduler, id)
+
+  @scheduler.resume(id)
+}
 
 pub fn Pipeline.is_paused(self, id: ClientId) -> Bool { @scheduler.is_paused(id) }
 
@@ -213,7 +223,7 @@ inline fn Pipeline.begin(edit self, resource: Resource, unit: Size, now: Time) -
     identical(self, Pipeline { ..old self, scheduler: @scheduler })
   }
 
-  // What a processor begins is the oldest item of its client's, and its wait ends now.
+  // What a processor begins is the oldest item of an unpaused client's, and its wait ends now.
   claim if succeeds and resource == :processor and result is some(slot) {
     (old self).flight(slot) is none
       and @flight(slot) is some(flight)
@@ -357,7 +367,8 @@ spec fn Flight.is_on_course(self) -> Bool {
 
 spec fn Flight.is_admitted_from(self, scheduler: Scheduler<T>, now: Time) -> Bool {
   oldest = scheduler.queue(@ticket.client)[0]
-  identical(@item, oldest.item)
+  not scheduler.is_paused(@ticket.client)
+    and identical(@item, oldest.item)
     and @ticket.skips == oldest.skips
     and @ticket.waited == now - oldest.submitted_at
 }
@@ -365,7 +376,7 @@ spec fn Flight.is_admitted_from(self, scheduler: Scheduler<T>, now: Time) -> Boo
 internal spec fn Pipeline.can_start(self, resource: Resource, unit: Size) -> Bool {
   @running(resource)[unit] is none
     and if resource == :processor {
-      @scheduler.waiting > 0 and @scheduler.in_flight < @scheduler.depth
+      @scheduler.has_work() and @scheduler.in_flight < @scheduler.depth
     } else {
       any held in @flights { held is some(flight) and flight.is_ready_for(resource) }
     }

@@ -22,6 +22,9 @@ pub type Run {
   admitted: List<Admission> = [],
   consumed: List<Demand> = [],
 
+  // Whether the caller's last word to it was a pause.
+  is_paused: Bool = false,
+
   // What its clock should be if it never overestimates: the virtual time at which it last resumed,
   // or its clock then if that's later, plus what its items have cost since.
   prices: Prices,
@@ -40,6 +43,7 @@ pub type Run {
   reached: VirtualTime = 0,
 }
   claim @scheduler.has(@watched) and @scheduler.in_flight == @tickets.size
+  claim @scheduler.is_paused(@watched) == @is_paused
 
   // Its items come out in the order that they went in, each once, and the rest are still waiting.
   claim @admitted.size + @scheduler.queue(@watched).size == @submitted.size
@@ -69,11 +73,13 @@ pub type Run {
   claim @scheduler.tally(@watched).completed == @consumed.size
 
   // Whatever the others do, a client that never overestimates pays for its own items and no more,
-  // and the virtual time never passes it while it waits.
+  // and the virtual time never passes it while it waits unpaused.
   claim @scheduler.account(@watched).prices == @prices
   claim if not @has_overestimated {
     @scheduler.account(@watched).clock.start == @fair_clock
-      and (@scheduler.queue(@watched).size == 0 or @scheduler.virtual_time <= @fair_clock)
+      and (@is_paused
+        or @scheduler.queue(@watched).size == 0
+        or @scheduler.virtual_time <= @fair_clock)
   }
 
   // Whatever it estimates, a refund never pays for idle time or for another item: its clock is past
@@ -133,7 +139,7 @@ pub fn Run.set_mark(edit self, mark: VirtualTime) {
 pub fn Run.submit(edit self, id: ClientId, item: Int, estimate: Demand, now: Time) {
   @scheduler.submit(id, item, estimate, now)
   if id != @watched { return }
-  if @submitted.size == @admitted.size {
+  if @submitted.size == @admitted.size and not @is_paused {
     @fair_clock = max(@fair_clock, @scheduler.virtual_time)
     @charges.push(Charge { from: @scheduler.virtual_time })
   }
@@ -141,11 +147,36 @@ pub fn Run.submit(edit self, id: ClientId, item: Int, estimate: Demand, now: Tim
   @submitted.push(Submission { item, at: now })
 }
 
+pub fn Run.pause(edit self, id: ClientId) {
+  @scheduler.pause(id)
+  if id == @watched { @is_paused = true }
+}
+
+pub fn Run.resume(edit self, id: ClientId) {
+  @scheduler.resume(id)
+  if id != @watched { return }
+  if @submitted.size > @admitted.size and @is_paused {
+    @fair_clock = max(@fair_clock, @scheduler.virtual_time)
+    @charges.push(Charge { from: @scheduler.virtual_time })
+  }
+
+  @is_paused = false
+}
+
 pub fn Run.admit(edit self, now: Time) {
-  // No admission ahead of a rival who's waiting at the mark goes uncounted.
+  // While it's paused, none of its items is admitted.
+  claim if old @is_paused { @admitted == old @admitted }
+
+  // Nobody else's pause holds it up.
+  claim if succeeds and not @is_paused and old (@admitted.size < @submitted.size) {
+    @tickets.size == min(old @tickets.size + 1, @scheduler.depth)
+  }
+
+  // No admission ahead of an unpaused rival who's waiting at the mark goes uncounted.
   claim every rival: ClientId {
     before = old @scheduler
     if before.has(rival)
+        and not before.is_paused(rival)
         and before.queue(rival).size > 0
         and before.account(rival).clock.start <= @mark {
       @passes.early + @passes.late - old (@passes.early + @passes.late)
@@ -219,8 +250,9 @@ pub type PipelineRun {
 
   // The ticks that were given to `finish_unit` for the watched client's items.
   consumed: List<(Resource, Ticks)> = [],
+  is_paused: Bool = false,
 }
-  claim @pipeline.scheduler.has(@watched)
+  claim @pipeline.scheduler.has(@watched) and @pipeline.scheduler.is_paused(@watched) == @is_paused
 
   // For each item in flight, recorded use has the estimate in place of the ticks consumed so far.
   claim every resource: Resource {
@@ -262,6 +294,11 @@ pub fn PipelineRun.submit(edit self, id: ClientId, estimate: Demand, now: Time, 
   @pipeline.submit(id, id, estimate, now, skips)
 }
 
+pub fn PipelineRun.set_paused(edit self, id: ClientId, is_paused: Bool) {
+  if is_paused { @pipeline.pause(id) } else { @pipeline.resume(id) }
+  if id == @watched { @is_paused = is_paused }
+}
+
 // With no unit named, these two make the calls that mean unit 0.
 pub fn PipelineRun.start(edit self, resource: Resource, named: Int?, now: Time) {
   claim (fails UnknownUnit) == not (0 <= (named else 0) < @pipeline.scheduler.units.of(resource))
@@ -270,6 +307,11 @@ pub fn PipelineRun.start(edit self, resource: Resource, named: Int?, now: Time) 
   // The caller is given an item exactly when the unit is free and one is ready for it.
   claim if succeeds {
     (@running != old @running) == (old @pipeline).can_start(resource, named else 0)
+  }
+
+  // While the watched client is paused, no processor begins an item of its.
+  claim if @is_paused and resource == :processor and @running != old @running {
+    @running[Int(resource)][named else 0] != @watched
   }
 
   if named is some(unit) {
@@ -356,6 +398,10 @@ pub fn RouteRun.add_client(edit self, weights: Weights) -> ClientId {
 
 pub fn RouteRun.submit(edit self, id: ClientId, estimate: Demand, now: Time, skips: Skips) {
   @pipeline.submit(id, Passport { skips }, estimate, now, skips)
+}
+
+pub fn RouteRun.set_paused(edit self, id: ClientId, is_paused: Bool) {
+  if is_paused { @pipeline.pause(id) } else { @pipeline.resume(id) }
 }
 
 pub fn RouteRun.start(edit self, resource: Resource, unit: Int, now: Time) {
@@ -445,6 +491,10 @@ pub fn OrderRun.add_client(edit self, weights: Weights) -> ClientId {
 
 pub fn OrderRun.submit(edit self, id: ClientId, item: Int, estimate: Demand, now: Time) {
   @pipeline.submit(id, item, estimate, now)
+}
+
+pub fn OrderRun.set_paused(edit self, id: ClientId, is_paused: Bool) {
+  if is_paused { @pipeline.pause(id) } else { @pipeline.resume(id) }
 }
 
 pub fn OrderRun.start(edit self, resource: Resource, now: Time) -> Int? {

@@ -49,6 +49,12 @@ pub fn Lineup.first(self) -> Entry? {
   try @slots.entries.first()
 }
 
+pub fn Lineup.is_empty(self) -> Bool {
+  claim result == every client in 0..@clients() { @entry_of(client) is none }
+
+  @first() is none
+}
+
 // Adds the entry of a client that has none.
 pub fn Lineup.insert(edit self, entry: Entry) {
   proved require entry.client < @clients() and @entry_of(entry.client) is none
