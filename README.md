@@ -57,6 +57,41 @@ can use up the clocks too. It takes three to six billion estimates of 2^56 ticks
 greater depth, and one client can give that many in a few minutes. Cap the estimates of any client
 that you don't trust.
 
+## Pausing a client
+A scheduler and a pipeline both have `pause`, `resume` and `is_paused`. None of them takes a time.
+The replay has no pauses.
+
+```stet
+import studio/drfq { Demand, Scheduler }
+
+fn main() {
+  var scheduler = Scheduler<Text>.new(depth: 3)
+  ann = scheduler.add_client()
+  scheduler.submit(ann, "bake", Demand { processor: 100 }, now: 0)
+
+  scheduler.pause(ann)
+  if scheduler.is_paused(ann) and scheduler.admit(now: 30) is none {
+    Console.print("Ann has {scheduler.report(ann).waiting} held")
+  }
+
+  scheduler.resume(ann)
+  if scheduler.admit(now: 50) is some((name, ticket)) {
+    Console.print("The {name} waited {ticket.waited}")  // That's 50, with the pause.
+    scheduler.complete(ticket, Demand { processor: 100 })
+  }
+}
+```
+
+- None of a paused client's items is admitted, and the others are served as if it had nothing
+  waiting. Its items in flight go on, and it can still submit.
+- Held items count as waiting, in its report and in `scheduler.waiting`. So a loop that runs until
+  `waiting` is 0 won't end while any are held.
+- A resumed client carries on with its oldest item. **A pause counts as idle time,** so the turns
+  that it missed aren't made up. It keeps a debt, unless the server runs out of unpaused work, when
+  all debts are forgotten as usual.
+- Pauses aren't counted, so one `resume` undoes any number. Afterward, call `admit` again, or start
+  a pipeline's free processors.
+
 ## Several units, and skips
 A scheduler, pipeline or replay can have from 1 to 1,024 units of each resource. An item is charged
 for its share of the server, so each demand is divided by its client's weight times that resource's
@@ -121,8 +156,8 @@ server with two busy clients, one leaning on the processors and one on graphics:
   place, a preview waits until one of them completes.
 
 ## Wrong estimates
-These are results of tests, with two clients and single units. Unless it says otherwise, their items
-all consume the same and complete in order.
+These are results of tests, with two clients, single units and no pauses. Unless it says otherwise,
+their items all consume the same and complete in order.
 - **To be sure of your share, keep at least `depth` items outstanding** (waiting or in flight).
   Another client's estimates then cost you no more than 2 × `depth` turns over a run.
 - **With fewer, another client's wrong estimates can take nearly all of your share.** Whenever you
@@ -161,11 +196,17 @@ bench/server.stet replays a million jobs from 100 clients on 1,024 processors, 1
 graphics engines, at a depth of 2,000, in about a second. If one client holds all 2,000 places and
 its items keep overtaking each other, that becomes five seconds, and it grows with the depth.
 
+bench/pause.stet pauses and resumes half of 200,000 clients, and serves them all, in about 0.1 s.
+
 ## What's proved
+Here a paused client doesn't count as a waiting one, and its held items don't count as work.
+
 For each call of the `Scheduler`:
 - `admit` returns an item exactly when there's room and work, and no more than `depth` are ever in
   flight. No waiting client has an earlier virtual start than its ticket, or the same one and an
   older next item.
+- `admit` never returns a paused client's item. A new client isn't paused, and only `pause` and
+  `resume` change that. Pausing a paused client, or resuming one that isn't, changes nothing.
 - Submitting puts an item at the back of its client's queue, and an admitted item comes from the
   front. Nothing else changes a queue.
 - A tick's price is divided by the client's weight times the resource's units, and rounded down.
@@ -173,22 +214,25 @@ For each call of the `Scheduler`:
   and is never zero. A correction adds all of an underestimate, and refunds no more than was
   overestimated.
 - The reported bottleneck is a resource with the largest weighted use, by the prices as rounded.
-- A client that had nothing waiting resumes no earlier than the virtual time, which never goes back.
+- A client that was paused or had nothing waiting comes back no earlier than the virtual time, which
+  never goes back.
 - The virtual time moves only to an admitted item's virtual start or, when all work is done, to the
   latest clock that a client had with nothing in flight. Then nobody is in debt. A client is never
   charged from later than its own clock or the virtual time.
 - A call that's refused because its time went backward changes nothing.
 - `admit` and `complete` never allocate.
 
-For any run of calls in which tickets go back to their own scheduler, in any order (proved.stet):
+For any run of calls, with any pauses, in which tickets go back to their own scheduler in any order
+(proved.stet):
 - A client's items are admitted in the order of their submission, and none is lost or repeated.
+- From a client's pause until it's resumed, none of its items is admitted.
 - Whenever it has nothing in flight, its recorded use of each resource is the ticks that it
   consumed. Its report's counts, total wait and longest wait are those of its items.
 - A refund never pays for idle time or for another item. Whatever it estimates, its clock is past
-  each point at which it resumed, by at least the cost of all its items since. An item in flight
+  each point at which it came back, by at least the cost of all its items since. An item in flight
   counts at its estimate.
 - If it never overestimates an item's cost, its clock moves only by what its own items cost, or up
-  to the virtual time when it resumes. The virtual time never passes it while it waits.
+  to the virtual time when it comes back. The virtual time never passes it while it waits.
 - Once the virtual time has reached a waiting client's clock, no other client gets more than 3 ×
   `depth` items admitted ahead of it, whatever that one estimates or consumes, even nothing.
 - A waiting client whose clock is still ahead of the virtual time is in debt. Another client gets at
@@ -197,15 +241,17 @@ For any run of calls in which tickets go back to their own scheduler, in any ord
 
 Those two limit the number of items, and not their length. They're for each other client, so keep an
 artist's retries under one id. They start afresh if a correction moves the waiting client's own
-clock on.
+clock on, or it's paused and resumed. Pausing the other client doesn't restart them.
 
-For the `Pipeline`, with any units and skips:
+For the `Pipeline`, with any units, skips and pauses:
 - A busy unit gets nothing, and an item is on one unit at a time. A free processor gets an item
   whenever there's room and work. A free disk or graphics unit gets one whenever one is ready for
   it, and that's the one that was admitted earliest.
 - An item that comes out has visited each resource that it doesn't skip exactly once, in turn. It
   comes out as soon as it finishes the last. It never queues at one that it skips, and has no ticks
   from there.
+- No processor begins a paused client's item. Pausing and resuming change no queue, and no item in
+  flight.
 - Naming a unit that doesn't exist, or finishing one that has no item, fails and changes nothing.
 - Over any run, whenever a client has nothing in flight, its recorded use is the ticks that its own
   items were finished with, however they overtook each other.
@@ -217,6 +263,8 @@ The proofs are about calls that return, and were made with numbers and ids as th
 - That shares come out fair over a run, and all that's under Wrong estimates (tests/fairness.tests).
 - That valid calls don't panic, short of the overflow above, which was measured by hand.
   tests/model.tests and tests/units.tests also compare every step with a plain version.
+- That the others get just the same admissions over a run as if a paused client had nothing waiting
+  (tests/pause.tests), and that the 200,000 clients take under ten seconds (test/many_pauses.sh).
 - How far a price is rounded, and which resource wins a tie for the bottleneck.
 - The replay and its waits, which replay.tests and tests/server.tests compare with plain versions.
 - What's under Choosing a depth (tests/depth.tests), and that the million jobs take under ten
