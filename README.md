@@ -199,57 +199,64 @@ its items keep overtaking each other, that becomes five seconds, and it grows wi
 bench/pause.stet pauses and resumes half of 200,000 clients, and serves them all, in about 0.1 s.
 
 ## What's proved
-Here a paused client doesn't count as a waiting one, and its held items don't count as work.
+These rules use a few terms:
+- A client's *clock* moves on by what its items cost. It's the *virtual start* of its next item.
+- The *virtual time* is the shared clock that a client catches up to when it comes back from being
+  paused or having nothing waiting.
+- A client is *in debt* while its clock is ahead of the virtual time. That's usual just after one of
+  its items is admitted.
+- A paused client doesn't count as a waiting one, and its held items don't count as work.
 
 For each call of the `Scheduler`:
 - `admit` returns an item exactly when there's room and work, and no more than `depth` are ever in
-  flight. No waiting client has an earlier virtual start than its ticket, or the same one and an
-  older next item.
+  flight. It takes the item with the earliest virtual start, or in a tie the one submitted first.
 - `admit` never returns a paused client's item. A new client isn't paused, and only `pause` and
   `resume` change that. Pausing a paused client, or resuming one that isn't, changes nothing.
 - Submitting puts an item at the back of its client's queue, and an admitted item comes from the
   front. Nothing else changes a queue.
 - A tick's price is divided by the client's weight times the resource's units, and rounded down.
-- A charge is the largest weighted demand, or the client's cheapest tick for a demand of nothing,
-  and is never zero. A correction adds all of an underestimate, and refunds no more than was
-  overestimated.
+- An item costs its largest weighted demand, or the client's cheapest tick for a demand of nothing.
+  No item is free.
+- A correction adds all of an underestimate to the client's clock. It refunds no more than was
+  overestimated, and **may refund nothing**, so a client that overestimates can lose turns for good.
+  Its recorded use is corrected in full either way.
 - The reported bottleneck is a resource with the largest weighted use, by the prices as rounded.
-- A client that was paused or had nothing waiting comes back no earlier than the virtual time, which
-  never goes back.
-- The virtual time moves only to an admitted item's virtual start or, when all work is done, to the
-  latest clock that a client had with nothing in flight. Then nobody is in debt. A client is never
-  charged from later than its own clock or the virtual time.
-- A call that's refused because its time went backward changes nothing.
+- A client comes back no earlier than the virtual time, so being idle or paused earns no credit. An
+  item is never charged from a point that's past both its client's clock and the virtual time.
+- The virtual time never goes back. An admission can move it up to that item's virtual start.
+  Otherwise it moves only when all work is done, to the latest clock that a client had with nothing
+  in flight. Then nobody is in debt.
+- `submit` and `admit` fail only if the time that you give went backward, and then change nothing.
 - `admit` and `complete` never allocate.
 
 For any run of calls, with any pauses, in which tickets go back to their own scheduler in any order
 (proved.stet):
 - A client's items are admitted in the order of their submission, and none is lost or repeated.
 - From a client's pause until it's resumed, none of its items is admitted.
-- Whenever it has nothing in flight, its recorded use of each resource is the ticks that it
+- Whenever a client has nothing in flight, its recorded use of each resource is the ticks that it
   consumed. Its report's counts, total wait and longest wait are those of its items.
-- A refund never pays for idle time or for another item. Whatever it estimates, its clock is past
-  each point at which it came back, by at least the cost of all its items since. An item in flight
-  counts at its estimate.
-- If it never overestimates an item's cost, its clock moves only by what its own items cost, or up
-  to the virtual time when it comes back. The virtual time never passes it while it waits.
-- Once the virtual time has reached a waiting client's clock, no other client gets more than 3 ×
-  `depth` items admitted ahead of it, whatever that one estimates or consumes, even nothing.
-- A waiting client whose clock is still ahead of the virtual time is in debt. Another client gets at
-  most 3 × `depth` items ahead of it, plus as many of that one's cheapest ticks as fit in the debt.
-  So with weights of 1 and single units, a debt of 100 ticks allows up to 100 more.
+- No refund turns idle time into credit, or pays for another item. From wherever a client came back,
+  its clock has moved on by at least the cost of its items since, with those in flight at their
+  estimates.
+- If a client never overestimates an item's cost, its clock moves only by what its own items cost,
+  or up to the virtual time when it comes back. The virtual time never passes it while it waits.
+- If a waiting client isn't in debt, no other client gets more than 3 × `depth` items admitted
+  before its next one, whatever that other estimates or consumes, even nothing.
+- If it's in debt, that limit rises by the debt divided by the price of the other client's cheapest
+  tick. So with weights of 1 and single units, a debt of 100 ticks allows up to 100 more items.
 
-Those two limit the number of items, and not their length. They're for each other client, so keep an
-artist's retries under one id. They start afresh if a correction moves the waiting client's own
-clock on, or it's paused and resumed. Pausing the other client doesn't restart them.
+The last two limit the number of items, and not their length. They're for each other client, so a
+stream of new clients can hold one up without limit: keep an artist's retries under one id. The
+count starts afresh if a correction moves the waiting client's own clock on, or it's paused and
+resumed. Pausing the other client doesn't restart it.
 
 For the `Pipeline`, with any units, skips and pauses:
 - A busy unit gets nothing, and an item is on one unit at a time. A free processor gets an item
   whenever there's room and work. A free disk or graphics unit gets one whenever one is ready for
   it, and that's the one that was admitted earliest.
 - An item that comes out has visited each resource that it doesn't skip exactly once, in turn. It
-  comes out as soon as it finishes the last. It never queues at one that it skips, and has no ticks
-  from there.
+  leaves the pipeline as soon as it finishes the last. It never queues at one that it skips, and has
+  no ticks from there.
 - No processor begins a paused client's item. Pausing and resuming change no queue, and no item in
   flight.
 - Naming a unit that doesn't exist, or finishing one that has no item, fails and changes nothing.
@@ -257,7 +264,11 @@ For the `Pipeline`, with any units, skips and pauses:
   items were finished with, however they overtook each other.
 - With single units and no skips, items go through the three resources in the order of admission.
 
-The proofs are about calls that return, and were made with numbers and ids as the items.
+Two parts of that are only tested: that a pipeline accepts a valid time when you submit or start a
+processor, and that an item that leaves is always handed back to you.
+
+The proofs say nothing about a call that panics. They were made with simple items, such as numbers
+and ids.
 
 ## What's only tested
 - That shares come out fair over a run, and all that's under Wrong estimates (tests/fairness.tests).
