@@ -68,3 +68,54 @@ These are all as README.md or NOTES.md has them, and could hurt a user.
 In a scratch copy, `stet prove` still passed when the pipeline's `submit` and a processor's start
 refused a valid time, and `finish_unit` dropped a completed item. The committed code does none of
 those, but only tests would catch them. I found no such gap in the scheduler's rules.
+
+## 2027-01-09, at 51cffd0
+
+This one looks where the review above didn't. The code is the same, so that one's bug is still open.
+
+### What I tried
+- Items that are optional, empty, large, or unique and on the heap, since the proofs used simple
+  ones. In 300 random pipeline runs, with edits in flight and refused calls, every item that came
+  out was intact and came out once. Valgrind found no leak or bad access.
+- Misuse from another package. Forging an id or a ticket, completing twice, copying a pipeline and
+  editing its scheduler don't compile. The package and a caller both pass `stet release`.
+- 330 replays of 5,000 or 200,000 jobs, with up to 8,192 clients and many ties. The answers changed
+  only as they should when I sorted the jobs, shifted the times by 2^62, scaled the ticks or the
+  weights, renumbered the clients or stopped early.
+- The shares of 3 to 12 busy clients, with mixed weights, units and skips, and exact or low
+  estimates. They stayed level to within the work that can be in flight.
+- The last two tickets' promise that older programs get the same answers. One caller gave the same
+  answers over 1,000 random runs at 480ba50, at 779cd45 and now. Pausing added no time that I could
+  tell from noise, and completing out of order costs what README.md says.
+
+### Bugs
+I found no new one.
+
+### For the owner to decide
+None of these breaks a rule, but each could hurt a user. The first three use README.md's server,
+with units (16, 2, 2), a depth of 40 and exact estimates.
+
+1. **Processors stand idle when several clients lean on graphics, and more depth hardly helps.** Ann
+   has a long queue of 1,000-tick jobs that use only a processor. Each baker has a long queue of
+   (10, 10, 1000). Over 10,000,000 ticks the processors are 100% in use with one baker, 50% with two
+   and 10% with ten. Ann is held to a baker's share, though nobody else wants the processors.
+   README.md says to raise the depth while units stand idle, but at 4,000 the 10% is only 12%.
+2. **A preview still waits for a bake whenever bakes are backed up.** Ann queues 1,000 bakes of
+   (10, 10, 10000). Bo submits a 5-tick preview that skips the disk and graphics, and another 100
+   ticks after each comes back. Each waits about 9,900 ticks beside idle processors, because a bake
+   takes the place that the last one freed. He gets 99 in a million ticks, and 9,515 if he's alone.
+3. **A pause can come too late for 40 bakes.** Ann queues 100 of those bakes at 0, and is paused at
+   1,000. Forty have been admitted by then, so 38 begin on graphics during her pause, and the last
+   ends at 200,020. A greater depth lets more through.
+4. **A client keeps the memory of its longest queue for good.** 500 clients in turn each submit
+   100,000 items, which all complete before the next client begins. That takes 4.4 GiB, against
+   13 MiB if one client submits the same batches. README.md says only that clients can't be removed.
+5. **A refused `submit` destroys an item that can't be copied.** After `admit(100)`, submitting a
+   `unique` item at 99 fails with `ClockWentBack`, and the item's cleanup runs, so there's nothing
+   to retry with. README.md says that the call changes nothing, which is true of the scheduler.
+6. **Dropped tickets stop the server for everyone.** In a loop like README.md's first example, a
+   failure between `admit` and `complete` drops the ticket, and the compiler says nothing. At a
+   depth of 3, nothing is admitted after three such failures, and no call frees those places.
+7. **A replay that stops early can show no wait at the hardware that's short.** With single units
+   and a depth of 6, one job holds graphics for 1,000,000 ticks. Five others queue for it nearly all
+   of that time. At `until: 999_999`, their client's wait for graphics is 0.
