@@ -212,7 +212,15 @@ test "jobs run side by side, as far as the depth allows" {
 
   early = run_server([Weights {}], jobs, 6, units, until: 140)
   expect early.completed_at == [130, none, none, none] and early.reports[0].completed == 1
-  expect early.waits == [Waits { disk: 120, graphics: 60 }]
+  expect early.waits == [Waits { disk: 120, graphics: 110 }]
+  expect run_server([Weights {}], jobs, 6, units, until: 40).waits == [Waits { disk: 80 }]
+}
+
+test "jobs that are still queued when the replay stops have waited until then" {
+  (until, wait) = each((999_999, 4_999_970), (Int.max_value(), 4_999_995))
+  jobs = [routed(0, triple(1, 1, 1_000_000))] + List.filled(5, routed(1, triple(1, 1, 1)))
+  outcome = run_server([Weights {}, Weights {}], jobs, 6, until: until)
+  expect outcome.waits == [Waits {}, Waits { graphics: wait }]
 }
 
 fn run_with_skipped_disk(actual: Demand) -> ServerOutcome {
