@@ -16,23 +16,22 @@ type Plain {
   waits: List<Waits>,
   now: Int = 0,
 
-  // In the order of admission, with the ticks that each has spent in its present queue.
-  trips: List<(Trip, Int)> = [],
+  // In the order of admission.
+  trips: List<Trip> = [],
 }
 
 fn Plain.has_free(self, resource: Resource) -> Bool {
-  @trips.count(((trip, _)) => trip.route[0] == resource and trip.ends_at is not none)
+  @trips.count(trip => trip.route[0] == resource and trip.ends_at is not none)
     < @counts[Int(resource)]
 }
 
 fn Plain.finish(edit self, resource: Resource) {
-  while @trips.find_where(((trip, _)) => trip.route[0] == resource and trip.ends_at == @now)
-      is some(at) {
-    edit trip = @trips[at].0
+  while @trips.find_where(trip => trip.route[0] == resource and trip.ends_at == @now) is some(at) {
+    edit trip = @trips[at]
     trip.ends_at = none
     _ = trip.route.remove(0)
     if trip.route.is_empty() {
-      (Trip { job, ticket, .. }, _) = @trips.remove(at)
+      Trip { job, ticket, .. } = @trips.remove(at)
       @scheduler.complete(ticket, @jobs[job].job.actual)
       @completed_at[job] = @now
     }
@@ -44,19 +43,23 @@ fn Plain.move_on(edit self) {
   for resource in [Resource.disk, Resource.graphics] {
     @finish(resource)
     while @has_free(resource)
-        and @trips.find_where(((trip, _)) => trip.route[0] == resource and trip.ends_at is none)
+        and @trips.find_where(trip => trip.route[0] == resource and trip.ends_at is none)
           is some(at) {
-      job = @jobs[@trips[at].0.job].job
-      queued = replace(edit @trips[at].1, 0)
-      edit waits = @waits[job.client]
-      if resource == :disk { waits.disk += queued } else { waits.graphics += queued }
-      @trips[at].0.ends_at = @now + job.actual.of(resource)
+      @trips[at].ends_at = @now + @jobs[@trips[at].job].job.actual.of(resource)
       @finish(resource)
     }
   }
 }
 
 fn Plain.tick(edit self, ids: [ClientId]) {
+  // Each tick that has passed with a job in a queue is a tick of waiting, whatever comes next.
+  for trip in @trips {
+    if trip.ends_at is none {
+      edit waits = @waits[@jobs[trip.job].job.client]
+      if trip.route[0] == :disk { waits.disk += 1 } else { waits.graphics += 1 }
+    }
+  }
+
   @move_on()
   for at, ServerJob { job, .. } in @jobs {
     if job.arrives_at == @now { @scheduler.submit(ids[job.client], at, job.estimate, @now) }
@@ -67,12 +70,8 @@ fn Plain.tick(edit self, ids: [ClientId]) {
     var route: List<Resource> = [:processor]
     if not skips.disk { route.push(:disk) }
     if not skips.graphics { route.push(:graphics) }
-    @trips.push((Trip { job: at, ticket, route, ends_at: @now + job.actual.processor }, 0))
+    @trips.push(Trip { job: at, ticket, route, ends_at: @now + job.actual.processor })
     @move_on()
-  }
-
-  for edit entry in @trips {
-    if entry.0.ends_at is none { entry.1 += 1 }
   }
 
   @now += 1
