@@ -316,7 +316,7 @@ inline fn Pipeline.end(edit self, resource: Resource, unit: Size, ticks: Ticks) 
   complete(edit @scheduler, @flights[slot].take() else panic("a running item is in flight"))
 }
 
-fn next_visit(skips: Skips, after: Resource) -> Resource? {
+internal fn next_visit(skips: Skips, after: Resource) -> Resource? {
   // It's the first later resource that isn't skipped.
   claim if result is some(next) { Int(next) > Int(after) and not skips.has(next) }
   claim every later: Resource {

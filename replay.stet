@@ -4,7 +4,7 @@
 pub module
 
 import ./drfq { ClientId, Demand, Depth, Report, Resource, Time, Units, Weights }
-import ./pipeline { Pipeline, Skips }
+import ./pipeline { Pipeline, Skips, next_visit }
 
 // `client` is a position in the list of clients.
 pub data Job { client: Size, arrives_at: Time = 0, estimate: Demand, actual: Demand }
@@ -23,7 +23,7 @@ pub data Outcome {
 pub data ServerOutcome { reports: List<Report>, completed_at: List<Time?>, waits: List<Waits> }
 
 // A client's total time from when its jobs were ready for a resource until they began there. A job
-// that's still queued at `until` isn't counted.
+// that's still queued when the replay stops has waited up to `until`.
 pub data Waits { disk: i128 = 0, graphics: i128 = 0 }
 
 pub data UnknownClient { job: Size, client: Size }
@@ -101,6 +101,7 @@ fn play<J: Playable>(
     replay.step(Int(now)) catch _ { panic("events come in order, and only running jobs end") }
   }
 
+  for job in 0..jobs.size { replay.end_wait(job, until) }
   reports = replay.ids.map(id => replay.pipeline.report(id))
   ServerOutcome { reports, completed_at: take replay.completed_at, waits: take replay.waits }
 }
@@ -113,8 +114,8 @@ type Replay<J: Playable> {
   completed_at: List<Time?>,
   waits: List<Waits>,
 
-  // When each job left the last resource that it has been through.
-  ready_at: List<Time>,
+  // For each job, the queue that it's in, if it's waiting for the disk or graphics.
+  queued: List<Queued?>,
 
   // The jobs that are still to arrive, with the next one last.
   to_arrive: List<Size>,
@@ -122,6 +123,8 @@ type Replay<J: Playable> {
   // One for each resource.
   pools: [Pool; 3],
 }
+
+type Queued { resource: Resource, since: Time }
 
 // A resource's units. Each is either free or running a job.
 type Pool { free: List<Size>, running: Heap<Running> = Heap() }
@@ -147,7 +150,7 @@ fn Replay.new(clients: [Weights], jobs: [J], depth: Depth, units: Units) -> Repl
     ids,
     completed_at: List.filled(jobs.size, none),
     waits: List.filled(clients.size, Waits {}),
-    ready_at: List.filled(jobs.size, 0),
+    queued: List.filled(jobs.size, none),
     to_arrive,
     pools: [Pool(units.processor), Pool(units.disk), Pool(units.graphics)],
   }
@@ -205,13 +208,15 @@ inline fn Replay.start(edit self, resource: Resource, now: Time) -> Bool {
   _ = pool.free.pop()
 
   // The scheduler reports the wait for a processor.
-  if resource != :processor {
-    edit waits = @waits[@jobs[job].base().client]
-    wait = now - @ready_at[job]
-    if resource == :disk { waits.disk += wait } else { waits.graphics += wait }
-  }
-
+  if resource != :processor { @end_wait(job, now) }
   true
+}
+
+// Adds the time that a job has been queued, if it is, to its client's waits.
+inline fn Replay.end_wait(edit self, job: Size, now: Time) {
+  Queued { resource, since } = @queued[job].take() else return
+  edit waits = @waits[@jobs[job].base().client]
+  if resource == :disk { waits.disk += now - since } else { waits.graphics += now - since }
 }
 
 fn Replay.is_due(self, resource: Resource, now: Time) -> Bool {
@@ -226,8 +231,8 @@ inline fn Replay.finish_due(edit self, resource: Resource, now: Time) {
     ticks = @jobs[job].base().actual.of(resource)
     if @pipeline.finish_unit(resource, unit, ticks) is some(completed) {
       @completed_at[completed.item] = now
-    } else {
-      @ready_at[job] = now
+    } else if next_visit(@jobs[job].skipped(), resource) is some(next) {
+      @queued[job] = Queued { resource: next, since: now }
     }
   }
 }
