@@ -1,8 +1,10 @@
 // A caller that asks for the earliest time before it submits never loses an item.
-import drfq { ClockWentBack, Demand, Scheduler }
+import drfq { ClockWentBack, Demand, Resource, Scheduler }
 import drfq/pipeline { Pipeline }
 
-port Licenses { release(seat: Int) }
+port Licenses {
+  release(seat: Int)
+}
 
 // It can't be copied, and dropping it gives up its seat.
 unique type Bake { seat: Int } cleanup Licenses.release(seat)
@@ -38,4 +40,38 @@ test "a refused item is dropped" {
   expect scheduler.admit(100) is none
   expect scheduler.submit(ann, Bake { seat: 7 }, Demand {}, 99) fails ClockWentBack { .. }
   expect Licenses.release.calls.size == 1
+}
+
+// The caller's clock may read anything at each step.
+type Step = submit(u8) | start(Resource, u8) | finish(Resource) | pause | resume
+
+test "whatever came before, the earliest time is accepted, and no earlier one" (steps: List<Step>) {
+  var pipeline = Pipeline<Bake>.new(2), completed = List<Bake>(), submitted = 0
+  ann = pipeline.add_client()
+  for step in steps {
+    match step {
+      :submit(now) => {
+        at = max(Int(now), pipeline.earliest_time())
+        pipeline.submit(ann, Bake { seat: submitted }, Demand {}, at)
+        submitted += 1
+      }
+      :start(resource, now) => _ = (pipeline.start(resource, now) is none) catch _ { continue }
+      :finish(resource) => {
+        done = pipeline.finish(resource, 1) catch _ { continue }
+        if take done is some(last) { completed.push(take last.item) }
+      }
+      :pause => pipeline.pause(ann)
+      :resume => pipeline.resume(ann)
+    }
+  }
+
+  report = pipeline.report(ann)
+  expect report.waiting + report.in_flight + completed.size == submitted
+  expect Licenses.release never called
+
+  earliest = pipeline.earliest_time()
+  if earliest > 0 {
+    early = Bake { seat: submitted }
+    expect pipeline.submit(ann, early, Demand {}, earliest - 1) fails ClockWentBack { .. }
+  }
 }
