@@ -22,6 +22,7 @@ None.
 10. While I'm paused, none of my items is admitted, and the others are served just as if I had
     nothing waiting.
 11. Pausing and resuming never loses, repeats or reorders my items.
+12. An item that I submit at `earliest_time` or later is never refused.
 
 ## Other rules
 - Each client has a weight for each resource, and a demand is divided by that weight times the

@@ -57,6 +57,30 @@ can use up the clocks too. It takes three to six billion estimates of 2^56 ticks
 greater depth, and one client can give that many in a few minutes. Cap the estimates of any client
 that you don't trust.
 
+## Submitting without losing an item
+`submit` fails with `ClockWentBack` if its time is earlier than one that was given before, even to
+an `admit` or a free processor that found no work. **A refused item is dropped, and its cleanup
+runs.** If you have no copy, ask the scheduler or pipeline for its `earliest_time` first. A
+submission at that time or later is never refused, unless another call moves the time on in between.
+
+```stet
+import studio/drfq { Demand, Scheduler }
+
+unique type Bake { name: Text }  // It can't be copied.
+
+fn main() {
+  var scheduler = Scheduler<Bake>.new(depth: 3)
+  ann = scheduler.add_client()
+  _ = scheduler.admit(now: 100)
+
+  bake = Bake { name: "lightmap" }
+  now = 99
+  earliest = scheduler.earliest_time()
+  if now < earliest { Console.print("{now} is too early, so it goes in at {earliest}") }
+  scheduler.submit(ann, bake, Demand { processor: 40 }, max(now, earliest))
+}
+```
+
 ## Pausing a client
 A scheduler and a pipeline both have `pause`, `resume` and `is_paused`. None of them takes a time.
 The replay has no pauses.
@@ -226,7 +250,8 @@ For each call of the `Scheduler`:
 - The virtual time never goes back. An admission can move it up to that item's virtual start.
   Otherwise it moves only when all work is done, to the latest clock that a client had with nothing
   in flight. Then nobody is in debt.
-- `submit` and `admit` fail only if the time that you give went backward, and then change nothing.
+- `submit` and `admit` fail only if the time that you give is before `earliest_time`, and then
+  change nothing in the scheduler.
 - `admit` and `complete` never allocate.
 
 For any run of calls, with any pauses, in which tickets go back to their own scheduler in any order
@@ -259,13 +284,15 @@ For the `Pipeline`, with any units, skips and pauses:
   no ticks from there.
 - No processor begins a paused client's item. Pausing and resuming change no queue, and no item in
   flight.
+- `submit` fails only if its time is before `earliest_time`, and then changes nothing in the
+  pipeline.
 - Naming a unit that doesn't exist, or finishing one that has no item, fails and changes nothing.
 - Over any run, whenever a client has nothing in flight, its recorded use is the ticks that its own
   items were finished with, however they overtook each other.
 - With single units and no skips, items go through the three resources in the order of admission.
 
-Two parts of that are only tested: that a pipeline accepts a valid time when you submit or start a
-processor, and that an item that leaves is always handed back to you.
+Two parts of that are only tested: that a pipeline accepts a valid time when you start a processor,
+and that an item that leaves is always handed back to you.
 
 The proofs say nothing about a call that panics. They were made with simple items, such as numbers
 and ids.

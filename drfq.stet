@@ -177,12 +177,16 @@ pub fn Scheduler.add_client(edit self, weights: Weights = Weights {}) -> ClientI
   ClientId { index: @clients.size - 1 }
 }
 
-// Queues an item behind the client's earlier ones.
+// The earliest time that `submit` and `admit` accept, which is the latest that they've been given.
+pub fn Scheduler.earliest_time(self) -> Time { @time }
+
+// Queues an item behind the client's earlier ones. A refused item is dropped, so check `now`
+// against `earliest_time` first if you have no copy.
 pub fn Scheduler.submit(edit self, id: ClientId, take item: T, estimate: Demand, now: Time)
     fails ClockWentBack {
   require id.index < @clients.size
 
-  claim fails == (now < old @time)
+  claim fails == (now < (old self).earliest_time())
   claim if fails { identical(self, old self) }
   claim if succeeds { @has_queued(old self, id, old item, estimate, Skips {}, now) }
 

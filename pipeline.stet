@@ -116,7 +116,11 @@ pub fn Pipeline.add_client(edit self, weights: Weights = Weights {}) -> ClientId
   @scheduler.add_client(weights)
 }
 
-// An item visits every resource that isn't in `skips`, even one that it's estimated not to need.
+// The earliest time that `submit` and a free processor accept.
+pub fn Pipeline.earliest_time(self) -> Time { @scheduler.earliest_time() }
+
+// An item visits every resource that isn't in `skips`, even one that it's estimated not to need. A
+// refused item is dropped, so check `now` against `earliest_time` first if you have no copy.
 pub fn Pipeline.submit(
   edit self,
   id: ClientId,
@@ -125,6 +129,8 @@ pub fn Pipeline.submit(
   now: Time,
   skips: Skips = Skips {},
 ) fails ClockWentBack {
+  claim fails == (now < (old self).earliest_time())
+  claim if fails { identical(self, old self) }
   claim identical(self, Pipeline { ..old self, scheduler: @scheduler })
   claim if succeeds {
     @scheduler.queue(id).last() is some(added)
