@@ -214,11 +214,11 @@ bench/main.stet times an item's submission, admission and correction together, w
 
 That's for items that complete in order, as a `Pipeline`'s do at any depth if it has single units
 and no skips. bench/stages.stet times that pipeline and its replay. Completing an item out of order
-also takes up to about 2.5 ns for each of its client's items in flight.
+adds amortized time that's logarithmic in the number of its client's items in flight.
 
 bench/server.stet replays a million jobs from 100 clients on 1,024 processors, 16 disks and 16
-graphics engines, at a depth of 2,000, in about a second. If one client holds all 2,000 places and
-its items keep overtaking each other, that becomes five seconds, and it grows with the depth.
+graphics engines, at a depth of 2,000, in about a second. bench/deep.stet runs one client's items at
+a depth of a million. A million take about half a second, or two if they complete in a random order.
 
 bench/pause.stet pauses and resumes half of 200,000 clients, and serves them all, in about 0.1 s.
 
@@ -305,8 +305,8 @@ and ids.
   (tests/pause.tests), and that the 200,000 clients take under ten seconds (test/many_pauses.sh).
 - How far a price is rounded, and which resource wins a tie for the bottleneck.
 - The replay and its waits, which replay.tests and tests/server.tests compare with plain versions.
-- What's under Choosing a depth (tests/depth.tests), and that the million jobs take under ten
-  seconds (test/large_server.sh).
+- What's under Choosing a depth (tests/depth.tests), and that a million jobs take under ten
+  seconds (test/large_server.sh), at a depth of a million too (test/large_depth.sh).
 
 ## What's checked at run time
 Overflow and indexes are checked, and panic. An id or a ticket from another scheduler is a caller's

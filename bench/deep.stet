@@ -5,7 +5,7 @@ import drfq/pipeline { Skips }
 import drfq/replay { Job, ServerJob }
 
 const items = 1_000_000
-const time_limit = 10s
+const time_limit = 10s  // For each million items.
 
 fn job_of(actual: Demand, factor: Size, skips: Skips) -> ServerJob {
   estimate = Demand {
@@ -79,7 +79,7 @@ fn time_scheduler(order: Order, guess: Guess) {
       consumed += ticks
     }
 
-    if step % 1000 == 0 and Clock.monotonic() - began >= time_limit { panic("it was too slow") }
+    if step % 1000 == 0 and Clock.monotonic() - began >= time_limit * 2 { panic("it was too slow") }
   }
 
   Console.print("{order.name}, {guess.name}: {Clock.monotonic() - began}")

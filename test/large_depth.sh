@@ -1,5 +1,5 @@
 #!/bin/sh
-# A million items that overtake each other at a depth of a million take under ten seconds a run.
+# At a depth of a million, items that overtake each other take under ten seconds for each million.
 set -e
 mkdir -p tmp
 stet build bench/deep.stet -o tmp/large_depth
