@@ -1,5 +1,6 @@
 // Runs a large batch for each of many clients in turn, and checks the program's peak memory.
 import drfq { Demand, Depth, Resource, Scheduler, Ticket }
+import random
 import unix { Process }
 import drfq/pipeline { Pipeline }
 
@@ -43,7 +44,41 @@ fn run_pipeline(depth: Depth) {
   check_memory("a pipeline at a depth of {depth}")
 }
 
+// Each client draws how it works, and the server is never idle. A client may have a short queue
+// however many items it has in flight, and may be paused while they complete.
+fn run_drawn() {
+  var rng = random.new(1), scheduler = Scheduler<Int>.new(Int.max_value()), flying = Deque<Ticket>()
+  scheduler.submit(scheduler.add_client(), 0, bake, 0)
+  _ = scheduler.admit(0)
+  for _ in 0..3 * clients {
+    id = scheduler.add_client()
+    (most_waiting, most_flying) = (1 + rng.below(2) * batch, 1 + rng.below(2) * batch)
+    (estimate, is_in_order) = (Demand { processor: 100 * rng.below(3) }, rng.below(2) == 0)
+    var submitted = 0
+    while submitted < batch or scheduler.waiting > 0 {
+      while submitted < batch and scheduler.waiting < most_waiting {
+        scheduler.submit(id, submitted, estimate, 0)
+        submitted += 1
+      }
+
+      if flying.size == most_flying and flying.pop_front() is some(ticket) {
+        scheduler.complete(ticket, bake)
+      }
+
+      if scheduler.admit(0) is some((_, ticket)) { flying.push_back(ticket) }
+    }
+
+    if rng.below(2) == 0 { scheduler.pause(id) }
+    while (if is_in_order { flying.pop_front() } else { flying.pop_back() }) is some(ticket) {
+      scheduler.complete(ticket, bake)
+    }
+  }
+
+  check_memory("clients that work in drawn ways")
+}
+
 fn main() {
+  run_drawn()
   for depth in [8, batch] {
     run_scheduler(depth)
     run_pipeline(depth)

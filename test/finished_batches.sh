@@ -1,5 +1,5 @@
 #!/bin/sh
-# A hundred clients in turn each run 100,000 items, and the peak memory stays under 200 MiB.
+# Many clients in turn each run 100,000 items, and the peak memory stays under 200 MiB.
 set -e
 mkdir -p tmp
 stet build bench/memory.stet -o tmp/finished_batches
