@@ -23,6 +23,7 @@ None.
     nothing waiting.
 11. Pausing and resuming never loses, repeats or reorders my items.
 12. An item that I submit at `earliest_time` or later is never refused.
+13. The memory kept for me when I have no items doesn't grow with the work that I once had.
 
 ## Other rules
 - Each client has a weight for each resource, and a demand is divided by that weight times the

@@ -204,7 +204,7 @@ their items all consume the same and complete in order.
 - If both queues are long, a steady estimate that's low, or up to twice too high, costs its own
   client at most `depth` turns. One that's many times too high can cost more, and NOTES.md says why.
 
-## Speed
+## Speed and memory
 A `Scheduler`'s call takes amortized time that's logarithmic in the number of clients.
 bench/main.stet times an item's submission, admission and correction together, which took about:
 
@@ -221,6 +221,11 @@ graphics engines, at a depth of 2,000, in about a second. bench/deep.stet runs o
 a depth of a million. A million take about half a second, or two if they complete in a random order.
 
 bench/pause.stet pauses and resumes half of 200,000 clients, and serves them all, in about 0.1 s.
+
+A client has room for the most items that it has had at once. When it has nothing waiting or in
+flight, it gives that back, unless it's for 16 items or fewer. bench/memory.stet runs 100,000 items
+for each of 100 clients in turn, in under 100 MiB. A pipeline also keeps room for the most items
+that were ever in flight together, which all of its clients share.
 
 ## What's proved
 These rules use a few terms:
@@ -303,6 +308,7 @@ and ids.
   tests/model.tests and tests/units.tests also compare every step with a plain version.
 - That the others get just the same admissions over a run as if a paused client had nothing waiting
   (tests/pause.tests), and that the 200,000 clients take under ten seconds (test/many_pauses.sh).
+- That a client with no items gives back its memory (test/finished_batches.sh).
 - How far a price is rounded, and which resource wins a tie for the bottleneck.
 - The replay and its waits, which replay.tests and tests/server.tests compare with plain versions.
 - What's under Choosing a depth (tests/depth.tests), and that a million jobs take under ten

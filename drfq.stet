@@ -84,9 +84,17 @@ internal data Waiting<T: Owned> {
   submitted_at: Time,
 }
 
+// A client with no items keeps its room only if it's for this many at most. That saves one with a
+// short queue from allocating for each item.
+const spare_room = 16
+
 type Client<T: Owned> {
   account: Account,
   queue: Deque<Waiting<T>>,
+
+  // The most items that it has had at once, waiting or in flight, since it last gave back its room.
+  room: Size = 0,
+
   is_paused: Bool = false,
   in_flight: Size = 0,
   completed: Int = 0,
@@ -212,7 +220,8 @@ internal fn Scheduler.enqueue(
   edit client = @clients[id.index]
 
   // Room is made now so that `admit` needn't allocate.
-  client.account.make_room(min(client.in_flight + client.queue.size + 1, @depth))
+  client.room = max(client.room, client.in_flight + client.queue.size + 1)
+  client.account.make_room(min(client.room, @depth))
   number = @next_number
   if client.queue.is_empty() and not client.is_paused {
     client.account.wake(@virtual_time)
@@ -368,7 +377,15 @@ pub fn Scheduler.complete(edit self, take ticket: Ticket, actual: Demand) {
     @lineup.move(ticket.client.index, start)
   }
 
-  if client.in_flight == 0 { @latest_finish = max(@latest_finish, start) }
+  if client.in_flight == 0 {
+    @latest_finish = max(@latest_finish, start)
+    if client.queue.is_empty() and client.room > spare_room {
+      client.queue = Deque()
+      client.account.free_room()
+      client.room = 0
+    }
+  }
+
   @horizon = max(@horizon, ticket.virtual_start)
   @in_flight -= 1
 

@@ -26,6 +26,14 @@ pub fn Account.make_room(edit self, count: Size) {
   @clock.make_room(count)
 }
 
+// Gives back that room. Nothing may be in flight.
+pub fn Account.free_room(edit self) {
+  claim @clock.start == old @clock.start and @clock.charges == old @clock.charges
+  claim @used == old @used and @prices == old @prices
+
+  @clock.free_room()
+}
+
 // Brings a client that was idle or paused up to the present. It keeps a debt, but no credit.
 pub fn Account.wake(edit self, virtual_time: VirtualTime) {
   claim @clock.start == max(old @clock.start, virtual_time)

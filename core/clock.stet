@@ -52,6 +52,14 @@ pub fn VirtualClock.make_room(edit self, count: Size) {
   @layers.grow_to(2 * count, Layer {})
 }
 
+// Gives back all the room. No estimate may be pending.
+pub fn VirtualClock.free_room(edit self) {
+  require @count == 0
+  claim @start == old @start and @charges == old @charges
+
+  @layers = []
+}
+
 // Adds a charge that will never be corrected.
 pub fn VirtualClock.charge(edit self, from: Cost, cost: Cost) {
   claim @charges == old @charges + [Charge { from, cost }]
