@@ -96,6 +96,18 @@ test "a client can't save up turns by overestimating" {
   expect longest_gap(server.run(1200), honest) <= 2 * depth
 }
 
+test "a huge estimate that stays in flight doesn't save up the turns that it missed" {
+  var server = Server(8)
+  (ann, bo) = (server.scheduler.add_client(), server.scheduler.add_client())
+  server.submit(ann, 1, estimate: 1 << 40, actual: 100)
+  server.submit(ann, 20_000, estimate: 100, actual: 100)
+  server.submit(bo, 20_000, estimate: 100, actual: 100)
+  (actual, slow) = server.scheduler.admit(0) else panic("there's room")
+  expect not server.run(10_000).has(ann)
+  server.scheduler.complete(slow, actual)
+  expect longest_gap(server.run(2000), bo) < 24
+}
+
 test "a client that trickles in small items doesn't save up turns" {
   depth = each(1, 3, 8)
   var server = Server(depth)
