@@ -52,3 +52,59 @@ test "an estimate up to twice too high loses nothing on 16 processors" {
   (hers, his) = each((1000, 1000), (10_000, 100), (100, 10_000))
   expect 49.0 <= anns_share(each(120, 200), [hers], [his]) <= 51.0
 }
+
+// A step that completes picks one of the items in flight.
+type Step = admit | fill | complete(u8) | complete_all
+type Steps = List<Step> where 1 <= it.size <= 12
+type Few = Int where 1 <= it <= 4
+type Length = Int where 1 <= it <= 300
+type Lengths = List<Length> where 1 <= it.size <= 4
+type Percent = Int where 100 <= it <= 200
+
+// Ann's items use the processors, and Bo's the disks. The steps are repeated, so that a loss adds
+// up. Bo may lead only by the padding that's in flight, and one item of his.
+test "however items complete, a steady estimate up to twice too high costs no lasting share" (
+  steps: Steps,
+  depth: u8,
+  units: (Few, Few),
+  weights: (Few, Few),
+  hers: Length,
+  percent: Percent,
+  his: Lengths,
+) {
+  places = Int(depth) % 16 + 1
+  var scheduler = Scheduler<Demand>.new(places, Units { processor: units.0, disk: units.1 })
+  ann = scheduler.add_client(Weights.all(weights.0))
+  bo = scheduler.add_client(Weights.all(weights.1))
+  estimate = Demand { processor: hers * percent / 100 }
+  for at in 0..1000 {
+    scheduler.submit(ann, Demand { processor: hers }, estimate, 0)
+    exact = Demand { disk: his[at % his.size] }
+    scheduler.submit(bo, exact, exact, 0)
+  }
+
+  // A tick costs each of them in proportion to the other's weight and units.
+  (her_price, his_price) = (units.1 * weights.1, units.0 * weights.0)
+  allowed = places * hers * her_price + (his.max() else 0) * his_price
+  var flying = List<(Demand, Ticket)>(), lead = 0
+  for at in 0..1000 / places {
+    (admissions, completions, pick) = match steps[at % steps.size] {
+      :admit => (1, 0, 0)
+      :fill => (places, 0, 0)
+      :complete(choice) => (0, 1, Int(choice))
+      :complete_all => (0, places, 0)
+    }
+
+    for _ in 0..admissions {
+      (actual, ticket) = scheduler.admit(0) else break
+      lead += actual.disk * his_price - actual.processor * her_price
+      expect lead <= allowed
+      flying.push((actual, ticket))
+    }
+
+    for _ in 0..min(completions, flying.size) {
+      (actual, ticket) = flying.remove(pick % flying.size)
+      scheduler.complete(ticket, actual)
+    }
+  }
+}
