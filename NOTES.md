@@ -24,6 +24,9 @@ None.
 11. Pausing and resuming never loses, repeats or reorders my items.
 12. An item that I submit at `earliest_time` or later is never refused.
 13. The memory kept for me when I have no items doesn't grow with the work that I once had.
+14. If my items are alike and my queue is long, estimating up to twice too high costs me no lasting
+    share.
+15. Nobody can shut me out by overestimating to save up turns.
 
 ## Other rules
 - Each client has a weight for each resource, and a demand is divided by that weight times the
@@ -41,11 +44,12 @@ None.
   time like any idle client's, by rule 4, so even the briefest pause can cost it a refund's lead.
 - Estimates aren't capped below the 2^56 ticks that a demand can hold. An overestimate can move the
   virtual time on for good, and an overflow of it panics.
-- An overestimate's place in the queue is given back only as far as the work that was still in
-  flight. Otherwise a client could overestimate on purpose, save up its turns and then shut the
-  others out.
-- A refunded client goes first, but its next item is charged from no earlier than the latest virtual
-  start that has completed, or the virtual time of one to two `depth`s of admissions ago.
+- A refunded client goes first, but it can catch up only for so many turns, by rule 15. Each item is
+  charged from no earlier than the virtual time as it was one to two rounds of its own client's
+  admissions ago. What a refund would give back beyond that is lost.
+- A client's round is as many admissions as it has lately had items in flight, and less than the
+  `depth` unless that's 1. That's just enough for rule 14. Coming back from being idle or paused
+  starts its rounds afresh.
 - A refund puts a client's clock where it would be if that estimate had been right, with its later
   items charged from the same points as before. What it would have lost by idling stays lost.
 - An underestimate is added to the client's clock in full when the item completes, even if the

@@ -180,18 +180,42 @@ server with two busy clients, one leaning on the processors and one on graphics:
   place, a preview waits until one of them completes.
 
 ## Wrong estimates
+### Your own
+**If your items are all of one size and your queue is long, a steady estimate up to twice too high
+costs you no lasting share.** You trail only by the padding that's in flight. That holds for any
+weights, units and order of completion, and whatever the size of the others' items.
+
+A refund gives back only one to two turns for each item that you've lately had in flight, or a
+client could overestimate to save up turns. So **greater overestimates, or items of mixed sizes, can
+lose some share.** This is your share of the ticks on the 16 processors above, at a depth of 40,
+where you're due half. Both clients have long queues of jobs that skip the disk and graphics, and
+the other estimates exactly.
+
+| Your jobs' ticks | The other's | You estimate 1.2 times | 2 times | 3 times | 10 times |
+|-|-|-|-|-|-|
+| 1,000 | 1,000 | 50% | 50% | 44% | 19% |
+| 10,000 | 100 | 50% | 50% | 42% | 19% |
+| 10,000 and 100 in turn | 1,000 | 50% | 44% | 36% | 17% |
+| One of 10,000, then a hundred of 100 | 1,000 | 48% | 40% | 33% | 13% |
+
+With two long queues of items that all consume the same, a steady estimate that's low, or up to
+twice too high, costs you at most `depth` turns. That count needs equal weights.
+
+### Another client's
 These are results of tests, with two clients, single units and no pauses. Unless it says otherwise,
-their items all consume the same and complete in order.
+their items all consume the same and complete in order. **These limits and figures all need equal
+weights:** against a weight of 100, 100 items complete between two of yours. The limits under What's
+proved hold for any weights.
 - **To be sure of your share, keep at least `depth` items outstanding** (waiting or in flight).
   Another client's estimates then cost you no more than 2 × `depth` turns over a run.
 - **With fewer, another client's wrong estimates can take nearly all of your share.** Whenever you
   have nothing waiting you count as idle, and the turns that you miss aren't made up. At a depth of
-  8, four items outstanding get half of the turns against exact estimates or estimates of 0, and 26%
+  8, four items outstanding get half of the turns against exact estimates or estimates of 0, and 19%
   against the worst mix that we know of.
 - **It's worse if items run side by side and the other's are long.** The table has your share of the
-  ticks, at a depth of 8. The last column is the worst that we know of, and has no floor: it falls
-  as the other's items get longer, to 0.004% if you keep one outstanding and they're 3,000 times as
-  long.
+  ticks, at a depth of 8. The last column is close to the worst that we know of, and has no floor:
+  it falls as the other's items get longer, to 0.004% if you keep one outstanding and they're 3,000
+  times as long.
 
   | Against items 30 times as long, estimated | exactly | at 0 or 1 | at 0, but each eighth is huge |
   |-|-|-|-|
@@ -201,8 +225,6 @@ their items all consume the same and complete in order.
 
 - You aren't shut out, even with one item: fewer than 3 × `depth` others complete between two of
   yours.
-- If both queues are long, a steady estimate that's low, or up to twice too high, costs its own
-  client at most `depth` turns. One that's many times too high can cost more, and NOTES.md says why.
 
 ## Speed and memory
 A `Scheduler`'s call takes amortized time that's logarithmic in the number of clients.
@@ -303,7 +325,8 @@ The proofs say nothing about a call that panics. They were made with simple item
 and ids.
 
 ## What's only tested
-- That shares come out fair over a run, and all that's under Wrong estimates (tests/fairness.tests).
+- That shares come out fair over a run, and all that's under Wrong estimates (tests/fairness.tests
+  and tests/padding.tests).
 - That valid calls don't panic, short of the overflow above, which was measured by hand.
   tests/model.tests and tests/units.tests also compare every step with a plain version.
 - That the others get just the same admissions over a run as if a paused client had nothing waiting

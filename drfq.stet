@@ -7,6 +7,7 @@ pub module
 
 import ./core/account { Account }
 import ./core/clock { Charge }
+import ./core/horizon { Horizon }
 import ./core/lineup { Entry, Lineup }
 import ./core/resources { Skips }
 
@@ -53,7 +54,7 @@ pub unique type Ticket {
   // Which of its client's charges it is.
   internal readonly charge: Size,
 
-  // The scheduler's horizon when the item was admitted, which proved.stet counts passes by.
+  // Its client's horizon when the item was admitted, which proved.stet counts passes by.
   internal readonly horizon: VirtualTime,
 }
 
@@ -90,6 +91,7 @@ const spare_room = 16
 
 type Client<T: Owned> {
   account: Account,
+  horizon: Horizon = Horizon {},
   queue: Deque<Waiting<T>>,
 
   // The most items that it has had at once, waiting or in flight, since it last gave back its room.
@@ -100,6 +102,11 @@ type Client<T: Owned> {
   completed: Int = 0,
   total_wait: i128 = 0,
   longest_wait: Time = 0,
+}
+
+fn Client.wake(edit self, virtual_time: VirtualTime) {
+  @account.wake(virtual_time)
+  @horizon = @horizon.after_waking(virtual_time, @in_flight)
 }
 
 // T is the caller's own description of an item.
@@ -115,13 +122,6 @@ pub type Scheduler<T: Owned> {
   // has been admitted, or the latest virtual finish once all work is done but what's paused.
   pub readonly virtual_time: VirtualTime = 0,
 
-  // How far back a refund can reach. It follows the virtual starts of the items that complete.
-  horizon: VirtualTime = 0,
-
-  // A round is `depth` admissions. See count_admission.
-  round_start: VirtualTime = 0,
-  admitted_in_round: Size = 0,
-
   // The latest virtual finish that has no estimate in it.
   latest_finish: VirtualTime = 0,
 
@@ -133,7 +133,10 @@ pub type Scheduler<T: Owned> {
 }
   claim @in_flight <= @depth
   // Nobody is charged from a point that the virtual time hasn't reached.
-  claim 0 <= @horizon <= @virtual_time and @round_start <= @virtual_time
+  claim @virtual_time >= 0
+  claim every client in @clients {
+    0 <= client.horizon.point <= client.horizon.round_start <= @virtual_time
+  }
   // Once all work is done but what's paused, nobody is in debt.
   claim every client in @clients {
     client.in_flight > 0 or client.account.clock.start <= max(@virtual_time, @latest_finish)
@@ -142,7 +145,9 @@ pub type Scheduler<T: Owned> {
     @latest_finish <= @virtual_time
       and every client in @clients { client.account.clock.start <= @virtual_time }
   }
-  claim @admitted_in_round <= @depth
+  claim every client in @clients {
+    client.horizon.left_in_round < @depth and client.horizon.reach < @depth
+  }
   claim every pub method { @depth == old @depth and @units == old @units }
   claim every pub method except [add_client] { @clients.size == old @clients.size }
   claim @in_flight == @clients.sum(client => client.in_flight)
@@ -162,13 +167,7 @@ pub type Scheduler<T: Owned> {
 pub fn Scheduler.new(depth: Depth, units: Units = Units {}) -> Scheduler<T> {
   claim result.depth == depth and result.in_flight == 0 and result.clients.size == 0
   claim result.units == units and result.time == 0
-  claim result.clocks() == Clocks {
-    virtual_time: 0,
-    horizon: 0,
-    round_start: 0,
-    admitted_in_round: 0,
-    latest_finish: 0,
-  }
+  claim result.clocks() == Clocks { virtual_time: 0, latest_finish: 0 }
 
   Scheduler { depth, units, clients: [], lineup: Lineup() }
 }
@@ -178,7 +177,7 @@ pub fn Scheduler.add_client(edit self, weights: Weights = Weights {}) -> ClientI
   claim identical(@account(result), Account(weights, @units)) and @queue(result).size == 0
   claim @tally(result) == Tally { total_wait: 0, longest_wait: 0, in_flight: 0, completed: 0 }
   claim @keeps_others(old self, result) and @clocks() == (old self).clocks()
-  claim @time == old @time and not @is_paused(result)
+  claim @time == old @time and not @is_paused(result) and @horizon(result) == Horizon {}
 
   @clients.push(Client { account: Account(weights, @units), queue: Deque() })
   @lineup.add_client()
@@ -224,7 +223,7 @@ internal fn Scheduler.enqueue(
   client.account.make_room(min(client.room, @depth))
   number = @next_number
   if client.queue.is_empty() and not client.is_paused {
-    client.account.wake(@virtual_time)
+    client.wake(@virtual_time)
     @lineup.insert(Entry { start: client.account.clock.start, number, client: id.index })
   }
 
@@ -277,7 +276,8 @@ pub fn Scheduler.admit(edit self, now: Time) -> (T, Ticket)? fails ClockWentBack
       and ticket.estimate == oldest.estimate
       and ticket.skips == oldest.skips
       and ticket.waited == now - oldest.submitted_at
-      and @account(id).is_charged((old self).account(id), ticket.charge, ticket.estimate, @horizon)
+      and @account(id)
+        .is_charged((old self).account(id), ticket.charge, ticket.estimate, ticket.horizon)
       and @virtual_time == max(old @virtual_time, ticket.virtual_start)
       and @keeps_others(old self, id)
   }
@@ -292,33 +292,28 @@ pub fn Scheduler.admit(edit self, now: Time) -> (T, Ticket)? fails ClockWentBack
     }
   }
 
-  // Only the end of a round moves the horizon, and only to where that round began.
+  // It's charged from its own client's horizon, which counts only that client's admissions.
   claim if succeeds and result is some((_, ticket)) {
-    before = (old self).clocks()
-    is_new_round = before.admitted_in_round == @depth
-    ticket.horizon == @horizon
-      and @clocks() == Clocks {
-        virtual_time: max(before.virtual_time, ticket.virtual_start),
-        horizon: if is_new_round {
-          max(before.horizon, before.round_start)
-        } else {
-          before.horizon
-        },
-        round_start: if is_new_round { before.virtual_time } else { before.round_start },
-        admitted_in_round: if is_new_round { 1 } else { before.admitted_in_round + 1 },
-        latest_finish: before.latest_finish,
-      }
+    id = ticket.client
+    in_flight = min(@clients[id.index].in_flight, @depth - 1)
+    @horizon(id) == (old self).horizon(id).after_admission(@virtual_time, in_flight)
+      and ticket.horizon == @horizon(id).point
+      and @latest_finish == old @latest_finish
   }
 
   @advance_clock(now)
   if @in_flight >= @depth { return none }
   first = try @lineup.first()
-  @count_admission()
+  @virtual_time = max(@virtual_time, first.start)
   edit client = @clients[first.client]
   Waiting { item, estimate, skips, submitted_at, .. } =
     client.queue.pop_front() else panic("an entry has an item")
-  charge = client.account.charge(estimate, @horizon)
   client.in_flight += 1
+
+  // The virtual time can't move while every place is taken, so the last one needs no reach.
+  client.horizon = client.horizon.after_admission(@virtual_time, min(client.in_flight, @depth - 1))
+  horizon = client.horizon.point
+  charge = client.account.charge(estimate, horizon)
   waited = now - submitted_at
   client.total_wait += waited
   client.longest_wait = max(client.longest_wait, waited)
@@ -328,19 +323,18 @@ pub fn Scheduler.admit(edit self, now: Time) -> (T, Ticket)? fails ClockWentBack
     @lineup.remove_first()
   }
 
-  @virtual_time = max(@virtual_time, first.start)
   @waiting -= 1
   @in_flight += 1
   id = ClientId { index: first.client }
   virtual_start = first.start
-  (item, Ticket { client: id, estimate, virtual_start, waited, skips, horizon: @horizon, charge })
+  (item, Ticket { client: id, estimate, virtual_start, waited, skips, horizon, charge })
 }
 
 // Corrects an item's estimate to the ticks that it consumed. Items may complete in any order.
 pub fn Scheduler.complete(edit self, take ticket: Ticket, actual: Demand) {
   // Only another scheduler's ticket can break these.
   require ticket.client.index < @clients.size
-  require ticket.virtual_start <= @virtual_time and ticket.horizon <= @horizon
+  require ticket.virtual_start <= @virtual_time
 
   spec id = (old ticket).client
   spec estimate = (old ticket).estimate
@@ -350,8 +344,7 @@ pub fn Scheduler.complete(edit self, take ticket: Ticket, actual: Demand) {
   claim @account(id).is_corrected((old self).account(id), (old ticket).charge, estimate, actual)
   claim identical(@queue(id), (old self).queue(id)) and @keeps_others(old self, id)
   claim @is_paused(id) == (old self).is_paused(id)
-  claim @horizon == max(old @horizon, (old ticket).virtual_start)
-  claim @round_start == old @round_start and @admitted_in_round == old @admitted_in_round
+  claim @horizon(id) == (old self).horizon(id)
 
   // The virtual time moves only when all work is done, and then to the latest clock that a client
   // had with no estimate in it.
@@ -386,7 +379,6 @@ pub fn Scheduler.complete(edit self, take ticket: Ticket, actual: Demand) {
     }
   }
 
-  @horizon = max(@horizon, ticket.virtual_start)
   @in_flight -= 1
 
   // Held items don't count as work, or a long pause would keep the other clients' debts alive.
@@ -399,7 +391,7 @@ pub fn Scheduler.pause(edit self, id: ClientId) {
   require id.index < @clients.size
 
   claim @is_paused(id) and @keeps_items(old self, id)
-  claim identical(@account(id), (old self).account(id))
+  claim identical(@account(id), (old self).account(id)) and @horizon(id) == (old self).horizon(id)
   claim if (old self).is_paused(id) { identical(self, old self) }
 
   // It may leave the server with nothing to do, as the last completion does.
@@ -426,13 +418,9 @@ pub fn Scheduler.resume(edit self, id: ClientId) {
   edit client = @clients[id.index]
   if not client.is_paused { return }
   client.is_paused = false
-  oldest = client.queue.first() else return
-  client.account.wake(@virtual_time)
-  @lineup.insert(Entry {
-    start: client.account.clock.start,
-    number: oldest.number,
-    client: id.index,
-  })
+  number = client.queue.first()?.number else return
+  client.wake(@virtual_time)
+  @lineup.insert(Entry { start: client.account.clock.start, number, client: id.index })
 }
 
 pub fn Scheduler.is_paused(self, id: ClientId) -> Bool {
@@ -465,19 +453,6 @@ pub fn Scheduler.report(self, id: ClientId) -> Report {
   }
 }
 
-// Keeps the horizon within two rounds of the present. Otherwise one slow item could hold it back,
-// and a refunded client could pass newcomers for as long as that item ran. If items complete in the
-// order of their admission, the horizon is already there.
-fn Scheduler.count_admission(edit self) {
-  if @admitted_in_round == @depth {
-    @horizon = max(@horizon, @round_start)
-    @round_start = @virtual_time
-    @admitted_in_round = 0
-  }
-
-  @admitted_in_round += 1
-}
-
 fn Scheduler.advance_clock(edit self, now: Time) {
   if now < @time { fail ClockWentBack { latest: @time, given: now } }
   @time = now
@@ -489,21 +464,16 @@ internal spec fn Scheduler.has(self, id: ClientId) -> Bool { id.index < @clients
 
 internal spec fn Scheduler.account(self, id: ClientId) -> Account { @clients[id.index].account }
 
+internal spec fn Scheduler.horizon(self, id: ClientId) -> Horizon { @clients[id.index].horizon }
+
 internal spec fn Scheduler.queue(self, id: ClientId) -> [Waiting<T>] {
   @clients[id.index].queue.items()
 }
 
-internal spec data Clocks {
-  virtual_time: Int,
-  horizon: Int,
-  round_start: Int,
-  admitted_in_round: Int,
-  latest_finish: Int,
-}
+internal spec data Clocks { virtual_time: Int, latest_finish: Int }
 
 internal spec fn Scheduler.clocks(self) -> Clocks {
-  Scheduler { virtual_time, horizon, round_start, admitted_in_round, latest_finish, .. } = self
-  Clocks { virtual_time, horizon, round_start, admitted_in_round, latest_finish }
+  Clocks { virtual_time: @virtual_time, latest_finish: @latest_finish }
 }
 
 internal spec data Tally { total_wait: Int, longest_wait: Int, in_flight: Int, completed: Int }
@@ -551,8 +521,12 @@ spec fn Scheduler.wakes_if(self, is_back: Bool, before: Scheduler<T>, id: Client
     and if is_back {
       clock.start == max(old_clock.start, @virtual_time)
         and clock.charges == old_clock.charges + [Charge { from: @virtual_time }]
+        and @horizon(id)
+          == before.horizon(id).after_waking(@virtual_time, @clients[id.index].in_flight)
     } else {
-      clock.start == old_clock.start and clock.charges == old_clock.charges
+      clock.start == old_clock.start
+        and clock.charges == old_clock.charges
+        and @horizon(id) == before.horizon(id)
     }
 }
 

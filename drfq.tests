@@ -218,7 +218,7 @@ fn complete_foreign_ticket() {
   if there.admit(0) is some((_, foreign)) { here.complete(foreign, Demand {}) }
 }
 
-test "a ticket from another scheduler can't move the horizon past the virtual time" {
+test "a ticket from another scheduler with a start that this one hasn't reached is refused" {
   sim.allow_panics(1)
   expect tasks.isolated(() => complete_foreign_ticket()) fails tasks.StopReport { .. }
 }

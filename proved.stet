@@ -6,6 +6,7 @@
 part proofs/run
 
 import ./core/clock { Charge, reading, reading_has_every_cost }
+import ./core/horizon { Horizon }
 import ./core/resources { Prices }
 import ./drfq {
   ClientId, Demand, Depth, Resource, Scheduler, Ticket, Time, Ticks, Units, VirtualTime, Weights,
@@ -101,15 +102,13 @@ pub type Run {
   claim (@passes.early + @passes.late - 3 * @scheduler.depth) * cheapest_tick(@prices)
     <= @mark - @reached
   claim @reached <= @mark and @reached <= @scheduler.virtual_time
-  claim horizon_gains(@scheduler, @reached, @passes.early)
+  claim horizon_gains(@scheduler.horizon(@watched), @scheduler.depth, @reached, @passes.early)
   claim @passes.late == 0 or (@passes.late - 1) * cheapest_tick(@prices) <= @mark - @reached
   claim are_paid_for(@passes, @charges, @reached, cheapest_tick(@prices))
 
   // A ticket always meets the requirements of `complete`.
   claim every ticket in @tickets {
-    @scheduler.has(ticket.client)
-      and ticket.virtual_start <= @scheduler.virtual_time
-      and 0 <= ticket.horizon <= @scheduler.clocks().horizon
+    @scheduler.has(ticket.client) and ticket.virtual_start <= @scheduler.virtual_time
   }
 
 data Submission { item: Int, at: Time }

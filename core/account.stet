@@ -45,9 +45,8 @@ pub fn Account.wake(edit self, virtual_time: VirtualTime) {
 
 // Charges for an item that's being admitted, and returns the number to give to `correct`.
 //
-// `horizon` trails the virtual time by about the work that's in flight. Only a refund can leave a
-// client behind it, and the client then gives up the difference. If it could keep it, it could
-// overestimate for an hour and then have the machine to itself.
+// Only a refund can leave a client behind its `horizon`, and it then gives up the difference. If it
+// could keep it, it could overestimate for an hour and then have the machine to itself.
 pub fn Account.charge(edit self, estimate: Demand, horizon: VirtualTime) -> Size {
   claim @is_charged(old self, result, estimate, horizon)
 

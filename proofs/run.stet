@@ -2,15 +2,14 @@
 part of proved
 
 // The horizon gets to a point by the end of the first round that began at or after it.
-spec fn horizon_gains(scheduler: Scheduler<Int>, point: Int, early: Int) -> Bool {
-  clocks = scheduler.clocks()
+spec fn horizon_gains(horizon: Horizon, depth: Int, point: Int, early: Int) -> Bool {
   early
-    <= if clocks.horizon >= point {
-      2 * scheduler.depth
-    } else if clocks.round_start >= point {
-      scheduler.depth + clocks.admitted_in_round
+    <= if horizon.point >= point {
+      2 * depth
+    } else if horizon.round_start >= point {
+      2 * depth - 1 - horizon.left_in_round
     } else {
-      clocks.admitted_in_round
+      depth - 1 - horizon.left_in_round
     }
 }
 

@@ -289,11 +289,16 @@ test "wrong estimates can take turns from a rival with fewer items outstanding t
   expect share_of_short_queue([0], outstanding: 4, depth: 8) == 1497
 
   mixed: List<Ticks> = [1 << 56, 1000, 1 << 56, 200, 200, 200, 200, 0, 0, 50, 1, 0, 0, 0]
-  expect share_of_short_queue(mixed, outstanding: 4, depth: 8) == 847
+  expect share_of_short_queue(mixed, outstanding: 4, depth: 8) == 810
+
+  other: List<Ticks> = [1 << 56, 1, 1 << 40, 200, 100, 1 << 40, 0, 0, 0, 0, 1, 0, 1 << 56, 1 << 40]
+  expect share_of_short_queue(other, outstanding: 4, depth: 8) == 831
 
   // The worst that a search found.
-  worst: List<Ticks> = [1 << 56, 1, 1 << 40, 200, 100, 1 << 40, 0, 0, 0, 0, 1, 0, 1 << 56, 1 << 40]
-  expect share_of_short_queue(worst, outstanding: 4, depth: 8) == 789
+  (big, huge, top) = (100_000, 1 << 40, 1 << 56)
+  var worst: List<Ticks> = [0, 0, 0, 1, 0, 0, huge, 50, top, big]
+  worst.extend([0, 0, 0, 99, huge, huge, 3000, 100, 50, huge, big])
+  expect share_of_short_queue(worst, outstanding: 4, depth: 8) == 578
 }
 
 // As above, at a depth of 8, but items run side by side and each of Ann's consumes `length` ticks.
@@ -332,9 +337,9 @@ test "long items that are estimated at nothing can take nearly all of a short qu
   expect percent_against_long_items([estimate], 3000, outstanding, 1_000_000).to_fixed(1) == percent
 }
 
-// The worst that a search of estimates found. Ann takes all eight places at once, so Bo gets just
-// the items that he has outstanding for each eight of hers, however long those are.
-test "seven estimates of nothing and a huge one take the most, and more with longer items" {
+// A search of estimates found little worse. Ann takes all eight places at once, so Bo gets just the
+// items that he has outstanding for each eight of hers, however long those are.
+test "seven estimates of nothing and a huge one take more still, and more with longer items" {
   (outstanding, length, percent) =
     each((7, 3000, "3.2"), (4, 3000, "1.6"), (1, 3000, "0.41"), (1, 300_000, "0.0042"))
   estimates: List<Ticks> = [0, 0, 0, 0, 0, 0, 0, 1 << 40]
@@ -413,6 +418,40 @@ test "no run of estimates shuts out a rival, however few items it keeps outstand
 test "a refund that pays for the next estimate doesn't prolong a rival's wait" {
   estimates: List<Ticks> = [1 << 56, 100, 1000, 1000, 200, 200, 100, 0, 0]
   expect longest_gap(turns_of_short_queue(estimates, 1, depth: 3, count: 400), true) < 9
+}
+
+// Ann's first estimates are huge, so her refunds leave her far behind Bo, who joins after them.
+// Each pick completes one of the items in flight. The depth is no limit, and the caller keeps to
+// its own.
+test "a refund saves up no more turns than twice its client's items in flight" (
+  guesses: Guesses,
+  places: Few,
+  head_start: Few,
+  picks: Crumbs,
+) {
+  var server = Server(1_000_000), flying = List<(Demand, Ticket)>(), admitted = List<ClientId>()
+  (ann, bo) = (server.scheduler.add_client(), server.scheduler.add_client())
+  server.submit(ann, places, estimate: 1 << 40, actual: 100)
+  for estimate in estimates_of(guesses, fall: 0) { server.submit(ann, 1, estimate, actual: 100) }
+  for at in 0..100 {
+    if at == head_start { server.submit(bo, 1, estimate: 100, actual: 100) }
+    while flying.size < places and server.scheduler.admit(0) is some((actual, ticket)) {
+      if at >= head_start { admitted.push(ticket.client) }
+      flying.push((actual, ticket))
+    }
+
+    (actual, ticket) = flying.remove(picks[at % picks.size] % flying.size)
+    server.scheduler.complete(ticket, actual)
+  }
+
+  expect admitted.find(bo) is some(passes) and passes <= 2 * places
+}
+
+test "the limit between two of a client's items needs equal weights" {
+  var server = Server(8)
+  (ann, bo) = (server.scheduler.add_client(Weights.all(100)), server.scheduler.add_client())
+  for id in [ann, bo] { server.submit(id, 1000, estimate: 100, actual: 100) }
+  expect longest_gap(server.run(900), bo) == 100
 }
 
 // Ann's items consume these ticks in rotation, which are often none.

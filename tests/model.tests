@@ -18,7 +18,36 @@ data Item {
 }
 
 data Charge { from: i128 = 0, cost: i128 = 0 }
-data PlainClient { weights: Weights, charges: List<Charge> = [], is_paused: Bool = false }
+
+// The virtual time just after one of a client's admissions, and its items in flight then.
+data Turn { virtual_time: i128, in_flight: Int }
+
+data PlainClient {
+  weights: Weights,
+  charges: List<Charge> = [],
+  is_paused: Bool = false,
+  // Its admissions since it last came back, and how many turns it was allowed to trail by then.
+  turns: List<Turn> = [],
+  first_lag: Int = 0,
+}
+
+// How many more turns it may take to reach the virtual time of this one: one for each item that was
+// in flight after an earlier turn, less the turns in between.
+fn PlainClient.lag(self, turn: Int) -> Int {
+  lags = List.filled_by(turn, at => @turns[at].in_flight - (turn - 1 - at))
+  max(lags.max() else 0, max(@first_lag - turn, 0))
+}
+
+// Where its latest turn is charged from, which is where the last round that has ended began.
+fn PlainClient.horizon(self) -> i128 {
+  var horizon: i128 = 0, first = 0
+  loop {
+    next = first + max(@lag(first), 1)
+    if next >= @turns.size { return horizon }
+    horizon = @turns[first].virtual_time
+    first = next
+  }
+}
 
 // The latest that any charge's starting point comes to, with its cost and all the later ones.
 fn PlainClient.finish(self) -> i128 {
@@ -37,8 +66,6 @@ type Plain {
   clients: List<PlainClient>,
   items: List<Item> = [],
   drained_at: i128 = 0,
-  // The virtual time just before each admission.
-  history: List<i128> = [],
 }
 
 fn weighted(weights: Weights, units: Units, demand: Demand) -> List<i128> {
@@ -63,6 +90,10 @@ fn Plain.count(self, status: Status) -> Int { @items.count(item => item.status =
 
 fn Plain.virtual_time(self) -> i128 { max(@drained_at, largest(@items.map(item => item.start))) }
 
+fn Plain.in_flight(self, client: Size) -> Int {
+  @items.count(item => item.client == client and item.status == :in_flight)
+}
+
 // A paused client is treated as if it had nothing waiting.
 fn Plain.is_admissible(self, item: Item) -> Bool {
   item.status == :waiting and not @clients[item.client].is_paused
@@ -75,7 +106,11 @@ fn Plain.is_busy(self, client: Size) -> Bool {
 // Follows a step, by which a client may have stopped being idle, or all work may have run out.
 fn Plain.catch_up(edit self, client: Size, was_busy: Bool) {
   if @is_busy(client) and not was_busy {
-    @clients[client].charges.push(Charge { from: @virtual_time() })
+    (from, in_flight) = (@virtual_time(), @in_flight(client))
+    edit woken = @clients[client]
+    woken.charges.push(Charge { from })
+    woken.first_lag = min(woken.lag(woken.turns.size), in_flight)
+    woken.turns = []
   }
 
   if not @items.any(item => item.status == :in_flight or @is_admissible(item)) {
@@ -104,13 +139,16 @@ fn Plain.admit(edit self, now: Int) -> Int? {
   }
 
   (start, chosen) = try candidates.min()
-  var horizon = largest(@items.filter(item => item.status == :completed).map(item => item.start))
-  round = @history.size / @depth
-  if round > 0 { horizon = max(horizon, @history[(round - 1) * @depth]) }
-  @history.push(@virtual_time())
   item = @items[chosen]
+  turn = Turn {
+    virtual_time: max(@virtual_time(), start),
+    in_flight: min(@in_flight(item.client) + 1, @depth - 1),
+  }
+
   edit client = @clients[item.client]
-  client.charges.push(Charge { from: horizon, cost: cost_of(client.weights, @units, item.demand) })
+  client.turns.push(turn)
+  cost = cost_of(client.weights, @units, item.demand)
+  client.charges.push(Charge { from: client.horizon(), cost })
   @items[chosen] = Item {
     ..item,
     status: :in_flight,

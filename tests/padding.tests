@@ -53,6 +53,20 @@ test "an estimate up to twice too high loses nothing on 16 processors" {
   expect 49.0 <= anns_share(each(120, 200), [hers], [his]) <= 51.0
 }
 
+fn anns_shares(anns: [Ticks], bos: [Ticks]) -> Text {
+  [120, 200, 300, 1000].map(percent => anns_share(percent, anns, bos).to_fixed(0)).join(" ")
+}
+
+// README.md quotes these.
+test "greater overestimates, and items of mixed sizes, lose some share" {
+  expect anns_shares([1000], [1000]) == "50 50 44 19"
+  expect anns_shares([10_000], [100]) == "50 50 42 19"
+  expect anns_shares([10_000, 100], [1000]) == "50 44 36 17"
+
+  rare_long: List<Ticks> = List.filled_by(101, at => if at == 0 { 10_000 } else { 100 })
+  expect anns_shares(rare_long, [1000]) == "48 40 33 13"
+}
+
 // A step that completes picks one of the items in flight.
 type Step = admit | fill | complete(u8) | complete_all
 type Steps = List<Step> where 1 <= it.size <= 12
