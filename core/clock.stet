@@ -89,6 +89,8 @@ pub fn VirtualClock.settle(edit self, number: Size, estimate: Cost, cost: Cost) 
 
   at = @position_of(number, estimate)
   @layers[at].estimate = none
+  proof layers_add_up(@layers[..at + 1], @charges)
+  proof readings_after_refund(@charges, number, min(estimate, cost))
   @charges = proof_only(settled_at(@charges, number, min(estimate, cost)))
   if cost < estimate { @start -= drain(edit @layers[..at + 1], estimate - cost) }
   if cost > estimate { @charge(0, cost - estimate) }
@@ -102,6 +104,8 @@ fn VirtualClock.add(edit self, charge: Charge) {
   claim @charges == old @charges + [charge] and @start == max(old @start, charge.from) + charge.cost
   claim @count == old @count
 
+  proof layers_add_up(@layers[..@count], @charges)
+  proof readings_after_charge(@charges, charge)
   if charge.from > @top { _ = drain(edit @layers[..@count], charge.from - @top) }
   @top = max(@top, charge.from) + charge.cost
   @start = max(@start, charge.from) + charge.cost
@@ -114,7 +118,14 @@ fn VirtualClock.pack(edit self) {
   claim @start == old @start and @charges == old @charges
 
   var kept: Size = 0, amount: Cost = 0
+  spec before = @layers
   for at in 0..@count {
+    invariant kept <= at and @layers.size == before.size and @layers[at..] == before[at..]
+    invariant are_stacked(@layers[..kept], @charges) and are_linked(@layers[..kept])
+    invariant boundary(@layers, kept) <= boundary(before, at)
+    invariant amount
+      == reading(@charges[boundary(@layers, kept)..]) - reading(@charges[boundary(before, at)..])
+
     layer = @layers[at]
     amount += layer.amount
     if layer.estimate is not none {
@@ -137,6 +148,8 @@ fn VirtualClock.position_of(self, number: Size, estimate: Cost) -> Size {
   // Items usually complete in order, so the likely one is tried before the rest are halved.
   var low = 0, high = @count, at = if @likely_next < @count { @likely_next } else { 0 }
   while low < high {
+    invariant 0 <= low and high <= @count and (low >= high or at < @count)
+
     layer = @layers[at]
     if layer.number == number and layer.estimate == estimate { return at }
     if layer.number < number { low = at + 1 } else { high = at }

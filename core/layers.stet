@@ -1,4 +1,5 @@
 // A clock's reading, split into a stack of amounts so that a refund is quick to work out.
+part proofs/layers
 
 import ./resources { VirtualTime }
 
@@ -20,15 +21,17 @@ pub data Layer {
 pub fn drain(edit layers: [Layer], amount: Cost) -> Cost {
   proved require are_linked(layers)
   claim are_linked(layers) and result == min(amount, total(old layers))
-  claim layers.size == (old layers).size and every at, layer in layers {
-    before = (old layers)[at]
-    layer.number == before.number
-      and layer.estimate == before.estimate
-      and layer.amount == min(before.amount, max(total((old layers)[at..]) - amount, 0))
-  }
+  claim is_drained(layers, old layers, amount)
 
+  spec before = layers
   var end: Size = layers.size, left = amount
   while end > 0 {
+    invariant end <= layers.size == before.size and left == amount - total(before[end..])
+    invariant every at, layer in layers {
+      layer == if at < end { before[at] } else { Layer { ..before[at], amount: 0 } }
+    }
+
+    proof jump_misses_nothing(before, end - 1)
     edit layer = layers[end - 1]
     if layer.amount >= left {
       layer.amount -= left
@@ -41,15 +44,15 @@ pub fn drain(edit layers: [Layer], amount: Cost) -> Cost {
     end = layer.empty_from
   }
 
+  proof totals_around(before, end)
+  proof totals_around(before, max(end - 1, 0))
   var from: Size = layers.size
-  while from > end { from = replace(edit layers[from - 1].empty_from, end) }
-  amount - left
-}
+  while from > end {
+    invariant from <= layers.size and are_linked(layers) and is_drained(layers, before, amount)
+    invariant every at in end..layers.size { layers[at].amount == 0 }
 
-pub spec fn total(layers: [Layer]) -> Int { layers.sum(layer => layer.amount) }
-
-pub spec fn are_linked(layers: [Layer]) -> Bool {
-  every at, layer in layers {
-    layer.empty_from <= at and every below in layer.empty_from..at { layers[below].amount == 0 }
+    from = replace(edit layers[from - 1].empty_from, end)
   }
+
+  amount - left
 }

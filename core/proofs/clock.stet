@@ -26,6 +26,57 @@ spec fn are_stacked(layers: [Layer], charges: [Charge]) -> Bool {
     }
 }
 
+proof fn layers_add_up(layers: [Layer], charges: [Charge]) {
+  require are_stacked(layers, charges)
+  claim every at in 0..=layers.size {
+    total(layers[at..])
+      == reading(charges[boundary(layers, at)..])
+        - reading(charges[boundary(layers, layers.size)..])
+  }
+
+  if layers.size > 0 { layers_add_up(layers[..layers.size - 1], charges) }
+}
+
+proof fn readings_after_charge(charges: [Charge], charge: Charge) {
+  claim every from in 0..=charges.size {
+    reading((charges + [charge])[from..])
+      == max(reading(charges[from..]), charge.from) + charge.cost
+  }
+}
+
+// A refund lowers a reading that has its charge, but not below what the later charges come to.
+proof fn readings_after_refund(charges: [Charge], number: Size, cost: Cost) {
+  require number < charges.size and cost <= charges[number].cost
+
+  spec after = settled_at(charges, number, cost)
+  spec refund = charges[number].cost - cost
+
+  claim every from in 0..=number {
+    reading(after[from..]) == max(reading(charges[from..]) - refund, reading(charges[number + 1..]))
+      and reading(charges[from..]) >= reading(charges[number + 1..])
+  }
+
+  claim every from in number + 1..=charges.size { after[from..] == charges[from..] }
+
+  prove every from in 0..=number {
+    reading(after[from..]) == max(reading(charges[from..]) - refund, reading(charges[number + 1..]))
+      and reading(charges[from..]) >= reading(charges[number + 1..])
+  } by {
+    readings_join(charges, from, number + 1, charges.size)
+    readings_join(after, from, number + 1, charges.size)
+    prove after[from..number] == charges[from..number]
+    prove after[number + 1..] == charges[number + 1..]
+  }
+}
+
+proof fn readings_join(charges: [Charge], from: Int, middle: Int, to: Int) {
+  require 0 <= from <= middle <= to <= charges.size
+  claim reading(charges[from..to]) == max(
+    reading(charges[from..middle]) + total_cost(charges[middle..to]),
+    reading(charges[middle..to]),
+  )
+}
+
 pub proof fn reading_has_every_cost(charges: [Charge]) {
   claim every at, charge in charges {
     reading(charges) >= charge.from + charges[at..].sum(later => later.cost)
