@@ -292,6 +292,9 @@ For any run of calls, with any pauses, in which tickets go back to their own sch
   estimates.
 - If a client never overestimates an item's cost, its clock moves only by what its own items cost,
   or up to the virtual time when it comes back. The virtual time never passes it while it waits.
+- If a client's items are all alike, and it estimates from one to two times what each consumes, its
+  clock is past where exact estimates would have put it by no more than the padding in flight. That
+  takes the virtual times at which it came back as given, so it says most about a long queue.
 - If a waiting client isn't in debt, no other client gets more than 3 × `depth` items admitted
   before its next one, whatever that other estimates or consumes, even nothing.
 - If it's in debt, that limit rises by the debt divided by the price of the other client's cheapest

@@ -1,4 +1,4 @@
-// What the proofs about a Run keep track of.
+// What the proofs about a Run and a PaddedRun keep track of.
 part of proved
 
 // The horizon gets to a point by the end of the first round that began at or after it.
@@ -31,4 +31,46 @@ proof fn passes_move_the_clock(passes: Passes, charges: [Charge], reached: Int, 
 
 proof fn costs_add_up(charges: [Charge], least: Int) {
   claim charges.sum(charge => charge.cost) >= least * charges.count(charge => charge.cost >= least)
+}
+
+spec fn is_padded(charges: [Charge], exact: [Charge], padding: Int) -> Bool {
+  charges.size == exact.size and every at, charge in charges {
+    charge.cost == exact[at].cost + (if charge.is_estimate { padding } else { 0 })
+      and charge.from <= max(reading(exact[..at]), exact[at].from)
+  }
+}
+
+spec fn trails_enough(scheduler: Scheduler<Int>, id: ClientId, due: Int, cost: Int) -> Bool {
+  horizon = scheduler.horizon(id)
+  horizon.reach >= min(scheduler.tally(id).in_flight, scheduler.depth - 1)
+    and if scheduler.queue(id).size > 0 and not scheduler.is_paused(id) {
+      trails(horizon, scheduler.virtual_time, due, cost)
+    }
+}
+
+// By the time that the horizon gets to any point, the client's items will have cost that much.
+spec fn trails(horizon: Horizon, virtual_time: Int, due: Int, cost: Int) -> Bool {
+  horizon.point <= due
+    and horizon.round_start <= due + horizon.left_in_round * cost
+    and virtual_time <= due + horizon.reach * cost
+}
+
+proof fn admission_keeps_trailing(
+  horizon: Horizon,
+  virtual_time: VirtualTime,
+  in_flight: Size,
+  due: Int,
+  cost: Int,
+) {
+  require cost >= 0 and trails(horizon, virtual_time, due, cost)
+  claim trails(horizon.after_admission(virtual_time, in_flight), virtual_time, due + cost, cost)
+}
+
+proof fn padding_adds_up(charges: [Charge], exact: [Charge], padding: Int) {
+  require padding >= 0 and is_padded(charges, exact, padding)
+  claim reading(charges) <= reading(exact) + charges.count(charge => charge.is_estimate) * padding
+
+  if charges.size > 0 {
+    padding_adds_up(charges[..charges.size - 1], exact[..charges.size - 1], padding)
+  }
 }
