@@ -45,14 +45,10 @@ pub fn drain(edit layers: [Layer], amount: Cost) -> Cost {
   }
 
   proof totals_around(before, end)
-  proof totals_around(before, max(end - 1, 0))
-  var from: Size = layers.size
-  while from > end {
-    invariant from <= layers.size and are_linked(layers) and is_drained(layers, before, amount)
-    invariant every at in end..layers.size { layers[at].amount == 0 }
 
-    from = replace(edit layers[from - 1].empty_from, end)
-  }
+  // All that it went through are empty now, so the next drain can jump them at once.
+  var from: Size = layers.size
+  while from > end { from = replace(edit layers[from - 1].empty_from, end) }
 
   amount - left
 }

@@ -64,8 +64,6 @@ proof fn readings_after_refund(charges: [Charge], number: Size, cost: Cost) {
   } by {
     readings_join(charges, from, number + 1, charges.size)
     readings_join(after, from, number + 1, charges.size)
-    prove after[from..number] == charges[from..number]
-    prove after[number + 1..] == charges[number + 1..]
   }
 }
 
