@@ -68,5 +68,5 @@ None.
   last, one at a time, and each goes as far as it can in that tick before the next.
 - A replayed job that needs no ticks of a resource that it visits still needs a free unit there.
 - A wait for the disk or graphics runs from when a job is ready for it until it begins there. If
-  it's still queued when the replay stops, its wait runs to `until`. The wait before admission counts
-  only once the job is admitted.
+  it's still queued when the replay stops, its wait runs to `until`. The wait before admission
+  counts only once the job is admitted.

@@ -182,8 +182,9 @@ server with two busy clients, one leaning on the processors and one on graphics:
 ## Wrong estimates
 ### Your own
 **If your items are all of one size and your queue is long, a steady estimate up to twice too high
-costs you no lasting share.** You trail only by the padding that's in flight. That holds for any
-weights, units and order of completion, and whatever the size of the others' items.
+costs you no lasting share.** You trail only by the padding that's in flight, give or take an item.
+That holds for any weights, units and order of completion, and whatever the size of the others'
+items.
 
 A refund gives back only one to two turns for each item that you've lately had in flight, or a
 client could overestimate to save up turns. So **greater overestimates, or items of mixed sizes, can
@@ -335,6 +336,8 @@ and ids.
 - That the others get just the same admissions over a run as if a paused client had nothing waiting
   (tests/pause.tests), and that the 200,000 clients take under ten seconds (test/many_pauses.sh).
 - That a client with no items gives back its memory (test/finished_batches.sh).
+- That a refund saves up no more turns than twice its client's items in flight, however great the
+  depth (tests/fairness.tests), and what a refusal does to an item (tests/refusals.tests).
 - How far a price is rounded, and which resource wins a tie for the bottleneck.
 - The replay and its waits, which replay.tests and tests/server.tests compare with plain versions.
 - What's under Choosing a depth (tests/depth.tests), and that a million jobs take under ten
