@@ -40,6 +40,9 @@ fn main() {
 }
 ```
 
+A report's waits run from submission to admission, and count an item only once it's admitted. They
+leave out the waits between resources.
+
 | Module | What it's for |
 |-|-|
 | `drfq` | The `Scheduler`. Its items can complete in any order. Give each ticket back to the scheduler that issued it, even if the item fails. |
@@ -210,9 +213,9 @@ proved hold for any weights.
 - **To be sure of your share, keep at least `depth` items outstanding** (waiting or in flight).
   Another client's estimates then cost you no more than 2 × `depth` turns over a run.
 - **With fewer, another client's wrong estimates can take nearly all of your share.** Whenever you
-  have nothing waiting you count as idle, and the turns that you miss aren't made up. At a depth of
-  8, four items outstanding get half of the turns against exact estimates or estimates of 0, and 19%
-  against the worst mix that we know of.
+  have nothing waiting you count as idle, even with items in flight, and the turns that you miss
+  aren't made up. At a depth of 8, four items outstanding get half of the turns against exact
+  estimates or estimates of 0, and 19% against the worst mix that we know of.
 - **It's worse if items run side by side and the other's are long.** The table has your share of the
   ticks, at a depth of 8. The last column is close to the worst that we know of, and has no floor:
   it falls as the other's items get longer, to 0.004% if you keep one outstanding and they're 3,000
