@@ -1,5 +1,6 @@
 import sim
 import tasks
+import ./tests/helpers { serve }
 
 fn Scheduler.submit_many<T: Owned + Copy>(
   edit self,
@@ -11,32 +12,19 @@ fn Scheduler.submit_many<T: Owned + Copy>(
   for _ in 0..count { @submit(id, item, estimate, 0) }
 }
 
-// Admits items one at a time, completes each as estimated, and joins their names.
-fn run(edit scheduler: Scheduler<Text>, count: Size) -> Text {
-  var order = ""
-  for _ in 0..count {
-    (name, ticket) = scheduler.admit(0) else break
-    order.add(name)
-    actual = ticket.estimate
-    scheduler.complete(ticket, actual)
-  }
-
-  order
-}
-
 test "clients get equal time on their own dominant resources" {
   var scheduler = Scheduler<Text>.new(1)
   scheduler.submit_many(scheduler.add_client(), "p", 20, Demand { processor: 4, disk: 1 })
   scheduler.submit_many(scheduler.add_client(), "d", 20, Demand { processor: 1, disk: 2 })
   scheduler.submit_many(scheduler.add_client(), "g", 20, Demand { disk: 3, graphics: 8 })
-  expect run(edit scheduler, 14) == "pdgdpddpdgdpdd"
+  expect serve(edit scheduler, 14) == "p d g d p d d p d g d p d d"
 }
 
 test "twice the weight gets twice the turns" {
   var scheduler = Scheduler<Text>.new(1)
   scheduler.submit_many(scheduler.add_client(Weights.all(2)), "a", 9, Demand { disk: 5 })
   scheduler.submit_many(scheduler.add_client(), "b", 9, Demand { disk: 5 })
-  expect run(edit scheduler, 9) == "abaabaaba"
+  expect serve(edit scheduler, 9) == "a b a a b a a b a"
 }
 
 test "a client's small item doesn't pass its large one" {
@@ -45,7 +33,7 @@ test "a client's small item doesn't pass its large one" {
   scheduler.submit(ann, "1", Demand { disk: 900 }, 0)
   scheduler.submit(ann, "2", Demand { disk: 1 }, 0)
   scheduler.submit(ann, "3", Demand {}, 0)
-  expect run(edit scheduler, 9) == "123"
+  expect serve(edit scheduler, 9) == "1 2 3"
 }
 
 test "no more than the depth is in flight" {
@@ -63,23 +51,23 @@ test "a client that was idle only takes turns when it comes back" {
   var scheduler = Scheduler<Text>.new(1)
   sleeper = scheduler.add_client()
   scheduler.submit_many(scheduler.add_client(), "a", 2000, Demand { processor: 5 })
-  _ = run(edit scheduler, each(1, 10, 1000))
+  _ = serve(edit scheduler, each(1, 10, 1000))
   scheduler.submit_many(sleeper, "s", 50, Demand { graphics: 5 })
-  expect run(edit scheduler, 8) == "sasasasa"
+  expect serve(edit scheduler, 8) == "s a s a s a s a"
 }
 
 test "a debt is forgotten once all work is done" {
   var scheduler = Scheduler<Text>.new(1)
   (ann, bo) = (scheduler.add_client(), scheduler.add_client())
   scheduler.submit(ann, "a", Demand { disk: 1000 }, 0)
-  _ = run(edit scheduler, 1)
+  _ = serve(edit scheduler, 1)
   scheduler.submit_many(ann, "a", 3, Demand { disk: 1 })
   scheduler.submit_many(bo, "b", 3, Demand { disk: 1 })
-  expect run(edit scheduler, 6) == "ababab"
+  expect serve(edit scheduler, 6) == "a b a b a b"
 }
 
 test "an underestimate is paid for, and an overestimate is refunded" {
-  (estimate, actual, order) = each((1, 4, "bbbbab"), (100, 1, "bababa"))
+  (estimate, actual, order) = each((1, 4, "b b b b a b"), (100, 1, "b a b a b a"))
   var scheduler = Scheduler<Text>.new(1)
   (ann, bo) = (scheduler.add_client(), scheduler.add_client())
   scheduler.submit(ann, "a", Demand { disk: estimate }, 0)
@@ -87,7 +75,7 @@ test "an underestimate is paid for, and an overestimate is refunded" {
   scheduler.submit_many(bo, "b", 9, Demand { disk: 1 })
   (_, ticket) = scheduler.admit(0) else panic("there's room")
   scheduler.complete(ticket, Demand { graphics: actual })
-  expect run(edit scheduler, 6) == order
+  expect serve(edit scheduler, 6) == order
 }
 
 // Bo submits three items of 100 ticks, and then Ann submits 1,000 that consume `actual`. Returns
@@ -144,7 +132,7 @@ test "an item is charged for its share of the server" {
   (ann, bo) = (scheduler.add_client(), scheduler.add_client())
   scheduler.submit_many(ann, "a", 8, Demand { processor: 100 })
   scheduler.submit_many(bo, "b", 3, Demand { processor: 200, graphics: 100 })
-  expect run(edit scheduler, 99) == "abaaaabaaab"
+  expect serve(edit scheduler, 99) == "a b a a a a b a a a b"
   expect scheduler.report(bo).used == Usage { processor: 600, graphics: 300 }
   expect scheduler.report(bo).bottleneck == :graphics
 }
@@ -154,7 +142,7 @@ test "the cheapest tick is on the resource with the most units" {
   (bo, ann) = (scheduler.add_client(), scheduler.add_client())
   scheduler.submit_many(bo, "b", 2, Demand { graphics: 100 })
   scheduler.submit_many(ann, "a", 1000, Demand {})
-  expect run(edit scheduler, 2000) == "b{"a".repeat(400)}b{"a".repeat(600)}"
+  expect serve(edit scheduler, 2000) == "b{" a".repeat(400)} b{" a".repeat(600)}"
 }
 
 test "a report follows an item from waiting to completed" {

@@ -1,15 +1,9 @@
 // What a depth does on a server with several units. README.md quotes these results.
-import drfq { Demand, Units, Weights }
+import drfq { Demand, Weights }
 import random
 import drfq/pipeline { Skips }
-import drfq/replay { Job, ServerJob, run_server }
-
-const units = Units { processor: 16, disk: 2, graphics: 2 }
-const only_processor = Skips { disk: true, graphics: true }
-
-fn exact(client: Size, demand: Demand, skips: Skips = Skips {}, arrives_at: Int = 0) -> ServerJob {
-  ServerJob { job: Job { client, arrives_at, estimate: demand, actual: demand }, skips }
-}
+import drfq/replay { ServerJob, run_server }
+import ./helpers { exact, only_processor, studio_units }
 
 test "a depth of all the units together nearly fills the server, and a greater one fills it" {
   (depth, processors, engines, wait) =
@@ -27,7 +21,7 @@ test "a depth of all the units together nearly fills the server, and a greater o
     jobs.push(exact(1, shading))
   }
 
-  outcome = run_server([Weights {}, Weights {}], jobs, depth, units, until: 100_000)
+  outcome = run_server([Weights {}, Weights {}], jobs, depth, studio_units, until: 100_000)
   expect outcome.reports.sum(report => report.used.processor) / 16_000 == processors
   expect outcome.reports[1].used.graphics / 2000 == engines
   expect outcome.waits[1].graphics / outcome.reports[1].completed == wait
@@ -37,6 +31,6 @@ test "a preview waits for a bake only if the bakes have taken every place" {
   (depth, done) = each((21, 1005), (20, 10_025))
   bakes = List.filled(20, exact(0, Demand { processor: 10, disk: 10, graphics: 10_000 }))
   preview = exact(1, Demand { processor: 5 }, only_processor, arrives_at: 1000)
-  expect run_server([Weights {}, Weights {}], bakes + [preview], depth, units).completed_at[20]
-    == done
+  outcome = run_server([Weights {}, Weights {}], bakes + [preview], depth, studio_units)
+  expect outcome.completed_at[20] == done
 }

@@ -2,6 +2,7 @@
 // list, and searches or adds up that list for each answer.
 import drfq { ClientId, Demand, Report, Resource, Scheduler, Ticket, Units, Usage, Weights }
 import random
+import ./helpers { demand_of }
 
 type Status = waiting | in_flight | completed
 
@@ -197,11 +198,13 @@ fn Plain.report(self, client: Size) -> Report {
 }
 
 // A step's first number picks a client, or an item in flight.
-type Step = submit(u8, [u8; 3]) | admit | complete(u8, [u8; 3]) | wait(u8) | pause(u8) | resume(u8)
-
-fn demand_of(ticks: [u8; 3]) -> Demand {
-  Demand { processor: ticks[0], disk: ticks[1], graphics: ticks[2] }
-}
+type Step =
+  | submit(u8, (u8, u8, u8))
+  | admit
+  | complete(u8, (u8, u8, u8))
+  | wait(u8)
+  | pause(u8)
+  | resume(u8)
 
 fn compare(depth: Int, units: Units, weights: [Weights], steps: [Step]) {
   var scheduler = Scheduler<Int>.new(depth, units), ids = List<ClientId>()
@@ -280,7 +283,7 @@ test "it agrees with the plain version over long runs" {
 
   for at in 0..500 {
     pick = u8(rng.below(256))
-    ticks = [u8(rng.below(ticks_below)), u8(rng.below(ticks_below)), u8(rng.below(ticks_below))]
+    ticks = (u8(rng.below(ticks_below)), u8(rng.below(ticks_below)), u8(rng.below(ticks_below)))
 
     // Busy spells alternate with ones in which the queues drain.
     is_busy = at % 250 < 90

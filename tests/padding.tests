@@ -1,7 +1,7 @@
 // What padding an estimate costs its own client, when both queues are long.
 import drfq { ClientId, Demand, Scheduler, Ticket, Ticks, Units, Weights }
-import drfq/pipeline { Skips }
 import drfq/replay { Job, ServerJob, run_server }
+import ./helpers { only_processor, studio_units }
 
 test "an estimate up to twice too high loses nothing when items complete in batches" {
   (estimate, is_newest_first) = (each(150, 200), each(false, true))
@@ -34,13 +34,11 @@ fn anns_share(percent: Int, anns: [Ticks], bos: [Ticks]) -> F64 {
         actual
       }
 
-      skips = Skips { disk: true, graphics: true }
-      jobs.push(ServerJob { job: Job { client, estimate, actual }, skips })
+      jobs.push(ServerJob { job: Job { client, estimate, actual }, skips: only_processor })
     }
   }
 
-  units = Units { processor: 16, disk: 2, graphics: 2 }
-  outcome = run_server([Weights {}, Weights {}], jobs, 40, units, until: 1_000_000)
+  outcome = run_server([Weights {}, Weights {}], jobs, 40, studio_units, until: 1_000_000)
   for at, ServerJob { job, .. } in jobs {
     if outcome.completed_at[at] is not none { ticks[job.client] += job.actual.processor }
   }

@@ -1,5 +1,6 @@
 // Pausing and resuming, as a caller sees them.
 import drfq { ClientId, Demand, Scheduler, Ticket, Usage }
+import ./helpers { serve }
 
 const bake = Demand { processor: 100 }
 
@@ -15,29 +16,12 @@ fn submit(edit scheduler: Scheduler<Text>, id: ClientId, names: Str, now: Int = 
   for name in names.words() { scheduler.submit(id, name, bake, now) }
 }
 
-// Admits and completes items one at a time, until there are none or it has run `most`.
-fn run(
-  edit scheduler: Scheduler<Text>,
-  most: Size = 9999,
-  now: Int = 0,
-  actual: Demand = bake,
-) -> Text {
-  var names = List<Text>()
-  for _ in 0..most {
-    (name, ticket) = scheduler.admit(now) else break
-    names.push(name)
-    scheduler.complete(ticket, actual)
-  }
-
-  names.join(" ")
-}
-
 test "a paused client's items are held, and still count as waiting" {
   var (scheduler, ann, bo) = studio()
   submit(edit scheduler, ann, "a1 a2")
   submit(edit scheduler, bo, "b1 b2")
   scheduler.pause(ann)
-  expect run(edit scheduler) == "b1 b2"
+  expect serve(edit scheduler) == "b1 b2"
   expect scheduler.is_paused(ann) and not scheduler.is_paused(bo)
 
   report = scheduler.report(ann)
@@ -54,7 +38,7 @@ test "a paused client can submit, and its waits include the pause" {
 
   scheduler.resume(ann)
   for (now, name) in [(50, "a1"), (60, "a2"), (70, "a3")] {
-    expect run(edit scheduler, 1, now) == name
+    expect serve(edit scheduler, 1, now) == name
   }
 
   expect scheduler.report(ann).total_wait == 160 and scheduler.report(ann).longest_wait == 60
@@ -64,14 +48,14 @@ test "one resume undoes two pauses, and resuming an unpaused client changes noth
   var (scheduler, ann, bo) = studio()
   submit(edit scheduler, ann, "a1 a2 a3")
   submit(edit scheduler, bo, "b1 b2 b3")
-  expect run(edit scheduler, 2) == "a1 b1"
+  expect serve(edit scheduler, 2) == "a1 b1"
 
   scheduler.pause(ann)
   scheduler.pause(ann)
   scheduler.resume(ann)
   scheduler.resume(bo)
   expect not scheduler.is_paused(ann) and not scheduler.is_paused(bo)
-  expect run(edit scheduler) == "a2 b2 a3 b3"
+  expect serve(edit scheduler) == "a2 b2 a3 b3"
 }
 
 test "an item in flight is corrected during a pause, and the debt outlasts it" {
@@ -86,7 +70,7 @@ test "an item in flight is corrected during a pause, and the debt outlasts it" {
   expect scheduler.report(ann).used == Usage { processor: 250, disk: 40 }
 
   scheduler.resume(ann)
-  expect run(edit scheduler) == "b1 b2 b3 a2 b4"
+  expect serve(edit scheduler) == "b1 b2 b3 a2 b4"
 }
 
 test "a client with no items can be paused" {
@@ -99,7 +83,7 @@ test "a client with no items can be paused" {
   submit(edit scheduler, ann, "a1 a2")
   expect scheduler.admit(0) is none
   scheduler.resume(ann)
-  expect run(edit scheduler) == "a1 a2"
+  expect serve(edit scheduler) == "a1 a2"
 }
 
 test "a pause builds up no credit" {
@@ -107,9 +91,9 @@ test "a pause builds up no credit" {
   submit(edit scheduler, bo, "b ".repeat(2000))
   submit(edit scheduler, ann, "a ".repeat(50))
   scheduler.pause(ann)
-  _ = run(edit scheduler, each(1, 10, 1000))
+  _ = serve(edit scheduler, each(1, 10, 1000))
   scheduler.resume(ann)
-  expect run(edit scheduler, 6) == "a b a b a b"
+  expect serve(edit scheduler, 6) == "a b a b a b"
 }
 
 test "held items don't keep another client in debt" {
@@ -119,12 +103,12 @@ test "held items don't keep another client in debt" {
 
   // Either Bo's completion or Ann's pause is what leaves the server with nothing to do.
   if each(true, false) { scheduler.pause(ann) }
-  expect run(edit scheduler, 1, actual: Demand { processor: 10_000 }) == "b0"
+  expect serve(edit scheduler, 1, actual: Demand { processor: 10_000 }) == "b0"
   scheduler.pause(ann)
 
   submit(edit scheduler, bo, "b1 b2")
   submit(edit scheduler, scheduler.add_client(), "c1 c2")
-  expect run(edit scheduler) == "b1 c1 b2 c2"
+  expect serve(edit scheduler) == "b1 c1 b2 c2"
 }
 
 type Step = submit(Bool, u8) | admit | complete(u8, u8)

@@ -4,6 +4,7 @@ import drfq { ClientId, Demand, Resource, Scheduler, Ticket, Units, Weights }
 import random
 import drfq/pipeline { Skips }
 import drfq/replay { Job, ServerJob, ServerOutcome, Waits, run, run_server }
+import ./helpers { Small, demand_of }
 
 // It's at the first resource of its `route`, and has no `ends_at` until it begins there.
 type Trip { job: Size, ticket: Ticket, route: List<Resource>, ends_at: Int? }
@@ -97,35 +98,33 @@ fn compare(jobs: [ServerJob], depth: Int, counts: [Int; 3], until: Int) {
     == ServerOutcome { reports, completed_at: plain.completed_at, waits: plain.waits }
 }
 
-// The numbers are small, so that events often coincide and many stages take no time.
-type Small = Int where 0 <= it <= 2
-
-fn job_of(client: Size, arrives_at: Int, guess: [Int], ticks: [Int], skips: Skips) -> ServerJob {
-  estimate = Demand { processor: guess[0], disk: guess[1], graphics: guess[2] }
+// It consumes `ticks`, apart from those of the resources that it skips.
+fn job_of(
+  client: Size,
+  arrives_at: Int,
+  estimate: Demand,
+  ticks: Demand,
+  skips: Skips,
+) -> ServerJob {
   actual = Demand {
-    processor: ticks[0],
-    disk: if skips.disk { 0 } else { ticks[1] },
-    graphics: if skips.graphics { 0 } else { ticks[2] },
+    processor: ticks.processor,
+    disk: if skips.disk { 0 } else { ticks.disk },
+    graphics: if skips.graphics { 0 } else { ticks.graphics },
   }
 
   ServerJob { job: Job { client, arrives_at, estimate, actual }, skips }
 }
 
 test "it agrees with the plain version" (
-  drawn: List<(Small, u8, [Small; 3], [Small; 3], Skips)>,
+  drawn: List<(Small, u8, (Small, Small, Small), (Small, Small, Small), Skips)>,
   depth: u8,
   extra: [Small; 3],
   until: u8?,
 ) {
-  jobs = drawn.map(
-    ((client, arrival, guess, ticks, skips)) => job_of(
-      client,
-      arrival % 8,
-      guess.map(n => Int(n)),
-      ticks.map(n => Int(n)),
-      skips,
-    )
-  )
+  jobs = drawn.map(((client, arrival, guess, ticks, skips)) => {
+    job_of(client, arrival % 8, demand_of(guess), demand_of(ticks), skips)
+  })
+
   compare(
     jobs,
     depth % 8 + 1,
@@ -137,9 +136,10 @@ test "it agrees with the plain version" (
 fn random_jobs(seed: Int, ticks_below: Int, may_skip: Bool) -> List<ServerJob> {
   var rng = random.new(seed)
   List.filled_by(120, _ => {
-    ticks = List.filled_by(6, _ => rng.below(ticks_below))
+    estimate = demand_of((rng.below(ticks_below), rng.below(ticks_below), rng.below(ticks_below)))
+    ticks = demand_of((rng.below(ticks_below), rng.below(ticks_below), rng.below(ticks_below)))
     skips = Skips { disk: may_skip and rng.below(3) == 0, graphics: may_skip and rng.below(3) == 0 }
-    job_of(rng.below(3), rng.below(40), ticks[..3], ticks[3..], skips)
+    job_of(rng.below(3), rng.below(40), estimate, ticks, skips)
   })
 }
 

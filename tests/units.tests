@@ -3,6 +3,7 @@
 import drfq { ClientId, Demand, Resource, Scheduler, Ticket, Units, Usage, Weights }
 import random
 import drfq/pipeline { Completed, IdleUnit, Pipeline, Skips, UnknownUnit }
+import ./helpers { Small, demand_of }
 
 // It's at the first resource of its `route`, on a unit or waiting for one.
 type Trip { item: Int, ticket: Ticket, route: List<Resource>, unit: Int?, ticks: [Int; 3] = [0; 3] }
@@ -86,7 +87,7 @@ fn Pair.finish(edit self, resource: Resource, unit: Int, ticks: u8) {
   var expected: Completed<Int>? = none
   if trip.route.is_empty() {
     Trip { item, ticket, ticks: spent, .. } = @trips.remove(at)
-    actual = Demand { processor: spent[0], disk: spent[1], graphics: spent[2] }
+    actual = demand_of((spent[0], spent[1], spent[2]))
     expected = Completed { client: ticket.client, item, actual, waited: ticket.waited }
     @scheduler.complete(ticket, actual)
   }
@@ -94,10 +95,8 @@ fn Pair.finish(edit self, resource: Resource, unit: Int, ticks: u8) {
   expect @pipeline.finish_unit(resource, unit, ticks) == expected
 }
 
-type Small = Int where 0 <= it <= 2
-
 type Step =
-  | submit(Bool, [u8; 3], Skips)
+  | submit(Bool, (u8, u8, u8), Skips)
   | start(Resource, Small)
   | finish(Resource, Small, u8)
   | set_paused(Bool, Bool)
@@ -112,10 +111,7 @@ fn compare(depth: Int, counts: [Int; 3], steps: [Step]) {
 
   for step in steps {
     match step {
-      :submit(client, ticks, skips) => {
-        estimate = Demand { processor: ticks[0], disk: ticks[1], graphics: ticks[2] }
-        pair.submit(Int(client), estimate, skips)
-      }
+      :submit(client, ticks, skips) => pair.submit(Int(client), demand_of(ticks), skips)
       :start(resource, unit) => pair.start(resource, unit)
       :finish(resource, unit, ticks) => pair.finish(resource, unit, ticks)
       :set_paused(client, is_paused) => pair.set_paused(Int(client), is_paused)
@@ -153,7 +149,7 @@ test "it agrees with the plain version over long runs" {
     (resource, unit, ticks) = (Resource.all[rng.below(3)], rng.below(3), u8(rng.below(256)))
     skips = Skips { disk: rng.below(3) == 0, graphics: rng.below(3) == 0 }
     steps.push(match rng.below(7) {
-      0 => :submit(ticks % 2 == 0, [ticks, ticks % 7, ticks % 50], skips)
+      0 => :submit(ticks % 2 == 0, (ticks, ticks % 7, ticks % 50), skips)
       1..=3 => :start(resource, unit)
       else => :finish(resource, unit, ticks)
     })
