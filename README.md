@@ -335,14 +335,14 @@ and ids.
 - That shares come out fair over a run, and all that's under Wrong estimates (tests/fairness.tests
   and tests/padding.tests).
 - That valid calls don't panic, short of the overflow above, which was measured by hand.
-  tests/model.tests and tests/units.tests also compare every step with a plain version.
+  The tests in tests/plain/ also compare every step with a plain version.
 - That the others get just the same admissions over a run as if a paused client had nothing waiting
   (tests/pause.tests), and that the 200,000 clients take under ten seconds (test/many_pauses.sh).
 - That a client with no items gives back its memory (test/finished_batches.sh).
 - That a refund saves up no more turns than twice its client's items in flight, however great the
   depth (tests/fairness.tests), and what a refusal does to an item (tests/refusals.tests).
 - How far a price is rounded, and which resource wins a tie for the bottleneck.
-- The replay and its waits, which replay.tests and tests/server.tests compare with plain versions.
+- The replay and its waits, which tests/plain/ compares with two plain versions.
 - What's under Choosing a depth (tests/depth.tests), and that a million jobs take under ten
   seconds (test/large_server.sh), at a depth of a million too (test/large_depth.sh).
 

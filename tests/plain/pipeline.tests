@@ -1,9 +1,9 @@
 // Compares the pipeline with a plain version, which keeps a list of where each item has still to go
-// and searches it. The order of admission comes from a Scheduler, which model.tests checks.
+// and searches it. The order of admission comes from a Scheduler, which is compared separately.
 import drfq { ClientId, Demand, Resource, Scheduler, Ticket, Units, Usage, Weights }
 import random
 import drfq/pipeline { Completed, IdleUnit, Pipeline, Skips, UnknownUnit }
-import ./helpers { Small, demand_of }
+import ../helpers { Small, demand_of }
 
 // It's at the first resource of its `route`, on a unit or waiting for one.
 type Trip { item: Int, ticket: Ticket, route: List<Resource>, unit: Int?, ticks: [Int; 3] = [0; 3] }

@@ -4,7 +4,7 @@ import drfq { ClientId, Demand, Resource, Scheduler, Ticket, Units, Weights }
 import random
 import drfq/pipeline { Skips }
 import drfq/replay { Job, ServerJob, ServerOutcome, Waits, run, run_server }
-import ./helpers { Small, demand_of }
+import ../helpers { Small, demand_of }
 
 // It's at the first resource of its `route`, and has no `ends_at` until it begins there.
 type Trip { job: Size, ticket: Ticket, route: List<Resource>, ends_at: Int? }

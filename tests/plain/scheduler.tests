@@ -2,7 +2,7 @@
 // list, and searches or adds up that list for each answer.
 import drfq { ClientId, Demand, Report, Resource, Scheduler, Ticket, Units, Usage, Weights }
 import random
-import ./helpers { demand_of }
+import ../helpers { demand_of }
 
 type Status = waiting | in_flight | completed
 
