@@ -332,8 +332,8 @@ The proofs say nothing about a call that panics. They were made with simple item
 and ids.
 
 ## What's only tested
-- That shares come out fair over a run, and all that's under Wrong estimates (tests/fairness.tests
-  and tests/padding.tests).
+- That shares come out fair over a run, and all that's under Wrong estimates (tests/fairness.tests,
+  tests/padding.tests and tests/figures.tests).
 - That valid calls don't panic, short of the overflow above, which was measured by hand.
   The tests in tests/plain/ also compare every step with a plain version.
 - That the others get just the same admissions over a run as if a paused client had nothing waiting
@@ -343,8 +343,8 @@ and ids.
   depth (tests/fairness.tests), and what a refusal does to an item (tests/refusals.tests).
 - How far a price is rounded, and which resource wins a tie for the bottleneck.
 - The replay and its waits, which tests/plain/ compares with two plain versions.
-- What's under Choosing a depth (tests/depth.tests), and that a million jobs take under ten
-  seconds (test/large_server.sh), at a depth of a million too (test/large_depth.sh).
+- What's under Choosing a depth (tests/depth.tests and tests/figures.tests), and that a million jobs
+  take under ten seconds (test/large_server.sh), at a depth of a million too (test/large_depth.sh).
 
 ## What's checked at run time
 Overflow and indexes are checked, and panic. An id or a ticket from another scheduler is a caller's

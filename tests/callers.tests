@@ -13,7 +13,7 @@ fn play(job: Job) -> Outcome fails UnknownClient {
   replay.run([Weights {}], [Job { client, arrives_at, estimate, actual }], 1)
 }
 
-test "a caller from before units and skips still builds" {
+test "a caller can list each call's failures and each record's fields" {
   var line = Pipeline<Int>.new(1)
   expect start(edit line) is none
   expect finish(edit line) fails NotRunning { resource: :disk }

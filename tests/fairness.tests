@@ -1,42 +1,9 @@
-// What must never happen to a client, tested by what it gets and not by the virtual clocks.
-import drfq { ClientId, Demand, Scheduler, Ticket, Ticks, Weights }
+// What one client must never be able to do to another, tested by what each gets and not by the
+// virtual clocks.
+import drfq { ClientId, Demand, Ticket, Ticks, Weights }
 import random
-
-// Keeps the scheduler full, and completes items in the order of their admission. Each item holds
-// the demand that it will really have.
-type Server { scheduler: Scheduler<Demand>, flying: Deque<(Demand, Ticket)> }
-
-fn Server.new(depth: Int) -> Server { Server { scheduler: Scheduler(depth), flying: Deque() } }
-
-fn Server.submit(edit self, id: ClientId, count: Size, estimate: Ticks, actual: Ticks) {
-  for _ in 0..count {
-    @scheduler.submit(id, Demand { disk: actual }, Demand { disk: estimate }, 0)
-  }
-}
-
-// Returns the client of each item that completed.
-fn Server.run(edit self, count: Size) -> List<ClientId> {
-  var served = List<ClientId>()
-  for _ in 0..count {
-    while @scheduler.admit(0) is some(admitted) { @flying.push_back(admitted) }
-    (actual, ticket) = @flying.pop_front() else panic("the test ran out of work")
-    served.push(ticket.client)
-    @scheduler.complete(ticket, actual)
-  }
-
-  served
-}
-
-// Returns the most items that completed in a row without one of this client's.
-fn longest_gap<Client: Equal>(served: [Client], id: Client) -> Int {
-  var longest = 0, gap = 0
-  for client in served {
-    gap = if client == id { 0 } else { gap + 1 }
-    longest = max(longest, gap)
-  }
-
-  longest
-}
+import ./busy_server { Server, longest_gap, turns_of_short_queue }
+import ./helpers { Small }
 
 test "busy clients' weighted shares never drift apart by more than one item" {
   var rng = random.new(each(1, 2, 3)), server = Server(each(1, 3, 8))
@@ -54,25 +21,6 @@ test "busy clients' weighted shares never drift apart by more than one item" {
     lead = server.scheduler.report(ann).used.graphics - 3 * server.scheduler.report(bo).used.disk
     expect -60 <= lead <= 60
   }
-}
-
-// Returns how many of 1,000 equal items go to a client with this estimate, against an honest one.
-fn turns_with_estimate(estimate: Ticks, depth: Int) -> Int {
-  var server = Server(depth)
-  (guesser, honest) = (server.scheduler.add_client(), server.scheduler.add_client())
-  server.submit(guesser, 1000, estimate, actual: 100)
-  server.submit(honest, 1000, estimate: 100, actual: 100)
-  server.run(1000).count(client => client == guesser)
-}
-
-test "no estimate wins more than the items that are in flight" {
-  depth = each(1, 3, 8)
-  expect turns_with_estimate(each(0, 1, 50, 99, 101, 200, 1000, 1 << 56), depth) <= 500 + depth
-}
-
-test "an estimate that's too low, or up to twice too high, loses nothing" {
-  depth = each(1, 3, 8)
-  expect turns_with_estimate(each(0, 1, 50, 99, 101, 150, 200), depth) >= 500 - depth
 }
 
 test "a client that overestimates while it's alone can't shut out a newcomer" {
@@ -205,33 +153,6 @@ test "huge estimates that slowly fall can't shut out a newcomer, or take its sha
   expect served.count(client => client == newcomer) >= 500 - 2 * depth
 }
 
-type Flight { ends_at: Int, actual: Demand, ticket: Ticket }
-
-// Runs items side by side, each for the ticks that it consumes, so short ones overtake long ones.
-// It admits no more after `until`, and lets the rest complete. The client `repeater` submits each
-// of its items again as it completes.
-fn Server.run_side_by_side(edit self, until: Int, repeater: ClientId? = none) {
-  var flying = List<Flight>(), now = 0
-  while @flying.pop_front() is some((actual, ticket)) {
-    flying.push(Flight { ends_at: actual.disk, actual, ticket })
-  }
-
-  loop {
-    while now <= until and @scheduler.admit(now) is some((actual, ticket)) {
-      flying.push(Flight { ends_at: now + actual.disk, actual, ticket })
-    }
-
-    next = flying.find_min_by(flight => flight.ends_at) else return
-    Flight { ends_at, actual, ticket } = flying.remove(next)
-    now = ends_at
-    if ticket.client == repeater {
-      @scheduler.submit(ticket.client, actual, ticket.estimate, now)
-    }
-
-    @scheduler.complete(ticket, actual)
-  }
-}
-
 // Each of Ann's huge estimates is less than the one before by what a long item consumes.
 test "long items that short ones overtake are paid for, whatever their estimates" {
   depth = each(3, 4, 8)
@@ -248,103 +169,6 @@ test "long items that short ones overtake are paid for, whatever their estimates
   server.run_side_by_side(until: 500_000)
   lead = server.scheduler.report(ann).used.disk - server.scheduler.report(bo).used.disk
   expect lead <= 10_000 * depth
-}
-
-// Ann has a long queue, and gives these estimates in rotation. After `head_start` completions, Bo
-// joins. Bo estimates exactly, keeps `outstanding` items waiting or in flight, and submits the next
-// as soon as one completes. Every item consumes 100 ticks. Returns whether each completion was
-// Bo's.
-fn turns_of_short_queue(
-  estimates: [Ticks],
-  outstanding: Size,
-  depth: Int,
-  count: Size,
-  head_start: Size = 0,
-) -> List<Bool> {
-  var server = Server(depth), turns = List<Bool>()
-  (ann, bo) = (server.scheduler.add_client(), server.scheduler.add_client())
-  for at in 0..head_start + count + depth {
-    server.submit(ann, 1, estimates[at % estimates.size], actual: 100)
-  }
-
-  _ = server.run(head_start)
-  server.submit(bo, outstanding, estimate: 100, actual: 100)
-  for _ in 0..count {
-    is_bos = server.run(1) == [bo]
-    if is_bos { server.submit(bo, 1, estimate: 100, actual: 100) }
-    turns.push(is_bos)
-  }
-
-  turns
-}
-
-fn share_of_short_queue(estimates: [Ticks], outstanding: Size, depth: Int) -> Int {
-  turns_of_short_queue(estimates, outstanding, depth, 3000).count(is_bos => is_bos)
-}
-
-// These three record what a short queue loses, which README.md warns of.
-test "wrong estimates can take turns from a rival with fewer items outstanding than the depth" {
-  expect share_of_short_queue([100], outstanding: 4, depth: 8) == 1500
-  expect share_of_short_queue([1], outstanding: 4, depth: 8) == 1497
-  expect share_of_short_queue([0], outstanding: 4, depth: 8) == 1497
-
-  mixed: List<Ticks> = [1 << 56, 1000, 1 << 56, 200, 200, 200, 200, 0, 0, 50, 1, 0, 0, 0]
-  expect share_of_short_queue(mixed, outstanding: 4, depth: 8) == 810
-
-  other: List<Ticks> = [1 << 56, 1, 1 << 40, 200, 100, 1 << 40, 0, 0, 0, 0, 1, 0, 1 << 56, 1 << 40]
-  expect share_of_short_queue(other, outstanding: 4, depth: 8) == 831
-
-  // The worst that a search found.
-  (big, huge, top) = (100_000, 1 << 40, 1 << 56)
-  var worst: List<Ticks> = [0, 0, 0, 1, 0, 0, huge, 50, top, big]
-  worst.extend([0, 0, 0, 99, huge, huge, 3000, 100, 50, huge, big])
-  expect share_of_short_queue(worst, outstanding: 4, depth: 8) == 578
-}
-
-// As above, at a depth of 8, but items run side by side and each of Ann's consumes `length` ticks.
-// Returns Bo's percentage of the ticks.
-fn percent_against_long_items(
-  estimates: [Ticks],
-  length: Ticks,
-  outstanding: Size,
-  until: Int,
-) -> F64 {
-  var server = Server(8)
-  (ann, bo) = (server.scheduler.add_client(), server.scheduler.add_client())
-  for at in 0..3000 {
-    server.submit(ann, 1, estimates[at % estimates.size], actual: length)
-  }
-
-  server.submit(bo, outstanding, estimate: 100, actual: 100)
-  server.run_side_by_side(until, repeater: bo)
-  (anns, bos) = (server.scheduler.report(ann).used.disk, server.scheduler.report(bo).used.disk)
-  100.0 * F64(bos) / F64(anns + bos)
-}
-
-test "long items that are estimated at nothing can take nearly all of a short queue's share" {
-  (outstanding, estimate, percent) = each(
-    (8, 0, "49.9"),
-    (7, 3000, "50.0"),
-    (7, 0, "3.2"),
-    (7, 1, "3.2"),
-    (4, 3000, "49.2"),
-    (4, 0, "13.9"),
-    (4, 1, "13.9"),
-    (1, 3000, "12.5"),
-    (1, 0, "3.2"),
-    (1, 1, "3.2"),
-  )
-  expect percent_against_long_items([estimate], 3000, outstanding, 1_000_000).to_fixed(1) == percent
-}
-
-// A search of estimates found little worse. Ann takes all eight places at once, so Bo gets just the
-// items that he has outstanding for each eight of hers, however long those are.
-test "seven estimates of nothing and a huge one take more still, and more with longer items" {
-  (outstanding, length, percent) =
-    each((7, 3000, "3.2"), (4, 3000, "1.6"), (1, 3000, "0.41"), (1, 300_000, "0.0042"))
-  estimates: List<Ticks> = [0, 0, 0, 0, 0, 0, 0, 1 << 40]
-  share = percent_against_long_items(estimates, length, outstanding, until: 1000 * length / 3)
-  expect share.to_fixed(percent.size - 2) == percent
 }
 
 test "a broken job that's retried forever doesn't stop another client's work" {
@@ -414,20 +238,22 @@ test "no run of estimates shuts out a rival, however few items it keeps outstand
   expect longest_gap(turns, true) < 3 * depth
 }
 
-// The test above once found this one.
+// The generated test above seldom finds this run of estimates.
 test "a refund that pays for the next estimate doesn't prolong a rival's wait" {
   estimates: List<Ticks> = [1 << 56, 100, 1000, 1000, 200, 200, 100, 0, 0]
   expect longest_gap(turns_of_short_queue(estimates, 1, depth: 3, count: 400), true) < 9
 }
 
+// Each pick, in rotation, completes one of the items in flight.
+type Picks = List<Small> where 1 <= it.size <= 4
+
 // Ann's first estimates are huge, so her refunds leave her far behind Bo, who joins after them.
-// Each pick completes one of the items in flight. The depth is no limit, and the caller keeps to
-// its own.
+// The depth is no limit, and the caller keeps to its own.
 test "a refund saves up no more turns than twice its client's items in flight" (
   guesses: Guesses,
   places: Few,
   head_start: Few,
-  picks: Crumbs,
+  picks: Picks,
 ) {
   var server = Server(1_000_000), flying = List<(Demand, Ticket)>(), admitted = List<ClientId>()
   (ann, bo) = (server.scheduler.add_client(), server.scheduler.add_client())
@@ -447,16 +273,8 @@ test "a refund saves up no more turns than twice its client's items in flight" (
   expect admitted.find(bo) is some(passes) and passes <= 2 * places
 }
 
-test "the limit between two of a client's items needs equal weights" {
-  var server = Server(8)
-  (ann, bo) = (server.scheduler.add_client(Weights.all(100)), server.scheduler.add_client())
-  for id in [ann, bo] { server.submit(id, 1000, estimate: 100, actual: 100) }
-  expect longest_gap(server.run(900), bo) == 100
-}
-
 // Ann's items consume these ticks in rotation, which are often none.
-type Crumb = Int where 0 <= it <= 2
-type Crumbs = List<Crumb> where 1 <= it.size <= 4
+type Crumbs = List<Small> where 1 <= it.size <= 4
 
 // Bo's last item leaves him in debt, which Ann works off by no less than her cheapest tick a time.
 test "however little its items consume, a client can't shut out a rival in debt" (

@@ -1,7 +1,7 @@
 // What the tests of several subjects share.
-import drfq { Demand, Scheduler, Ticks, Time, Units }
+import drfq { Demand, Scheduler, Ticks, Time, Units, Weights }
 import drfq/pipeline { Skips }
-import drfq/replay { Job, ServerJob }
+import drfq/replay { Job, ServerJob, run_server }
 
 // The server that README.md gives its figures for.
 pub const studio_units = Units { processor: 16, disk: 2, graphics: 2 }
@@ -43,4 +43,29 @@ pub fn serve(
   }
 
   names.join(" ")
+}
+
+// Each client has 20,000,000 ticks of jobs, whose sizes go in rotation. Ann estimates `percent` of
+// what she consumes. Returns her percentage of the completed ticks on README.md's server.
+pub fn anns_share(percent: Int, anns: [Ticks], bos: [Ticks]) -> F64 {
+  var jobs = List<ServerJob>(), ticks = [0, 0]
+  for client, sizes in [anns, bos] {
+    for at in 0..20_000_000 / sizes.sum() * sizes.size {
+      actual = Demand { processor: sizes[at % sizes.size] }
+      estimate = if client == 0 {
+        Demand { processor: actual.processor * percent / 100 }
+      } else {
+        actual
+      }
+
+      jobs.push(ServerJob { job: Job { client, estimate, actual }, skips: only_processor })
+    }
+  }
+
+  outcome = run_server([Weights {}, Weights {}], jobs, 40, studio_units, until: 1_000_000)
+  for at, ServerJob { job, .. } in jobs {
+    if outcome.completed_at[at] is not none { ticks[job.client] += job.actual.processor }
+  }
+
+  100.0 * F64(ticks[0]) / F64(ticks.sum())
 }

@@ -1,7 +1,26 @@
-// What padding an estimate costs its own client, when both queues are long.
-import drfq { ClientId, Demand, Scheduler, Ticket, Ticks, Units, Weights }
-import drfq/replay { Job, ServerJob, run_server }
-import ./helpers { only_processor, studio_units }
+// What a wrong estimate wins or costs its own client, when both queues are long.
+import drfq { Demand, Scheduler, Ticket, Ticks, Units, Weights }
+import ./busy_server { Server }
+import ./helpers { anns_share }
+
+// Returns how many of 1,000 equal items go to a client with this estimate, against an honest one.
+fn turns_with_estimate(estimate: Ticks, depth: Int) -> Int {
+  var server = Server(depth)
+  (guesser, honest) = (server.scheduler.add_client(), server.scheduler.add_client())
+  server.submit(guesser, 1000, estimate, actual: 100)
+  server.submit(honest, 1000, estimate: 100, actual: 100)
+  server.run(1000).count(client => client == guesser)
+}
+
+test "no estimate wins more than the items that are in flight" {
+  depth = each(1, 3, 8)
+  expect turns_with_estimate(each(0, 1, 50, 99, 101, 200, 1000, 1 << 56), depth) <= 500 + depth
+}
+
+test "an estimate that's too low, or up to twice too high, loses nothing" {
+  depth = each(1, 3, 8)
+  expect turns_with_estimate(each(0, 1, 50, 99, 101, 150, 200), depth) >= 500 - depth
+}
 
 test "an estimate up to twice too high loses nothing when items complete in batches" {
   (estimate, is_newest_first) = (each(150, 200), each(false, true))
@@ -21,48 +40,9 @@ test "an estimate up to twice too high loses nothing when items complete in batc
   for id in ids { expect scheduler.report(id).completed >= 59_992 }
 }
 
-// Each client has 20,000,000 ticks of jobs, whose sizes go in rotation. Ann estimates `percent` of
-// what she consumes. Returns her percentage of the completed ticks on README.md's server.
-fn anns_share(percent: Int, anns: [Ticks], bos: [Ticks]) -> F64 {
-  var jobs = List<ServerJob>(), ticks = [0, 0]
-  for client, sizes in [anns, bos] {
-    for at in 0..20_000_000 / sizes.sum() * sizes.size {
-      actual = Demand { processor: sizes[at % sizes.size] }
-      estimate = if client == 0 {
-        Demand { processor: actual.processor * percent / 100 }
-      } else {
-        actual
-      }
-
-      jobs.push(ServerJob { job: Job { client, estimate, actual }, skips: only_processor })
-    }
-  }
-
-  outcome = run_server([Weights {}, Weights {}], jobs, 40, studio_units, until: 1_000_000)
-  for at, ServerJob { job, .. } in jobs {
-    if outcome.completed_at[at] is not none { ticks[job.client] += job.actual.processor }
-  }
-
-  100.0 * F64(ticks[0]) / F64(ticks.sum())
-}
-
 test "an estimate up to twice too high loses nothing on 16 processors" {
   (hers, his) = each((1000, 1000), (10_000, 100), (100, 10_000))
   expect 49.0 <= anns_share(each(120, 200), [hers], [his]) <= 51.0
-}
-
-fn anns_shares(anns: [Ticks], bos: [Ticks]) -> Text {
-  [120, 200, 300, 1000].map(percent => anns_share(percent, anns, bos).to_fixed(0)).join(" ")
-}
-
-// README.md quotes these.
-test "greater overestimates, and items of mixed sizes, lose some share" {
-  expect anns_shares([1000], [1000]) == "50 50 44 19"
-  expect anns_shares([10_000], [100]) == "50 50 42 19"
-  expect anns_shares([10_000, 100], [1000]) == "50 44 36 17"
-
-  rare_long: List<Ticks> = List.filled_by(101, at => if at == 0 { 10_000 } else { 100 })
-  expect anns_shares(rare_long, [1000]) == "48 40 33 13"
 }
 
 // A step that completes picks one of the items in flight.
