@@ -20,6 +20,20 @@ test "clients get equal time on their own dominant resources" {
   expect serve(edit scheduler, 14) == "p d g d p d d p d g d p d d"
 }
 
+test "each item is charged for its own peak, even if the next leans on another resource" {
+  var scheduler = Scheduler<Text>.new(1)
+  (ann, bo) = (scheduler.add_client(), scheduler.add_client())
+  for _ in 0..2 {
+    scheduler.submit(ann, "a", Demand { processor: 100 }, 0)
+    scheduler.submit(ann, "a", Demand { disk: 100 }, 0)
+  }
+
+  scheduler.submit_many(bo, "b", 8, Demand { processor: 50, disk: 50 })
+  expect serve(edit scheduler) == "a b b a b b a b b a b b"
+  expect scheduler.report(ann).used == Usage { processor: 200, disk: 200 }
+  expect scheduler.report(bo).used == Usage { processor: 400, disk: 400 }
+}
+
 test "twice the weight gets twice the turns" {
   var scheduler = Scheduler<Text>.new(1)
   scheduler.submit_many(scheduler.add_client(Weights.all(2)), "a", 9, Demand { disk: 5 })
@@ -76,6 +90,25 @@ test "an underestimate is paid for, and an overestimate is refunded" {
   (_, ticket) = scheduler.admit(0) else panic("there's room")
   scheduler.complete(ticket, Demand { graphics: actual })
   expect serve(edit scheduler, 6) == order
+}
+
+// A client gives back its room after more than 16 items. Bo's first item keeps the server busy.
+test "a debt outlasts the room that its client gives back" {
+  (count, bake) = (each(16, 17), Demand { processor: 100 })
+  var scheduler = Scheduler<Text>.new(2)
+  (ann, bo) = (scheduler.add_client(), scheduler.add_client())
+  scheduler.submit(bo, "b", bake, 0)
+  expect scheduler.admit(0) is not none
+
+  scheduler.submit_many(ann, "a", count, bake)
+  _ = serve(edit scheduler, count - 1)
+  expect serve(edit scheduler, actual: Demand { processor: 1000 }) == "a"
+  expect scheduler.report(ann).completed == count
+  expect scheduler.report(ann).used == Usage { processor: 100 * count + 900 }
+
+  scheduler.submit(ann, "a", bake, 0)
+  scheduler.submit_many(bo, "b", 20, bake)
+  expect serve(edit scheduler, 11) == "b ".repeat(10) + "a"
 }
 
 // Bo submits three items of 100 ticks, and then Ann submits 1,000 that consume `actual`. Returns

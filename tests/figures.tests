@@ -1,11 +1,11 @@
 // The figures that README.md quotes. They record what happens today, and aren't promises: if a
 // change that's wanted moves one, update it here and in README.md.
-import drfq { Demand, Ticks, Weights }
+import drfq { Demand, Scheduler, Ticket, Ticks, Weights }
 import random
 import drfq/pipeline { Skips }
 import drfq/replay { ServerJob, run_server }
 import ./busy_server { Server, longest_gap, turns_of_short_queue }
-import ./helpers { anns_share, exact, studio_units }
+import ./helpers { anns_share, demand_of, exact, only_processor, studio_units }
 
 // Choosing a depth.
 
@@ -31,6 +31,25 @@ test "a depth of all the units together nearly fills the server, and a greater o
   expect outcome.waits[1].graphics / outcome.reports[1].completed == wait
 }
 
+// Ann's jobs use only a processor, and the bakers' lean on graphics. Returns how many of hers
+// complete.
+fn completed_beside(bakers: Size, depth: Int, until: Int) -> Int {
+  var jobs = List.filled(4000, exact(0, Demand { processor: 1000 }, only_processor))
+  for baker in 1..=bakers { jobs.grow_by(1000, exact(baker, demand_of((10, 10, 1000)))) }
+
+  clients = List.filled(1 + bakers, Weights {})
+  run_server(clients, jobs, depth, studio_units, until).reports[0].completed
+}
+
+test "a client that leans on the processors is held to the share of those who share graphics" {
+  (bakers, completed) = each((1, 3185), (2, 1705), (10, 345))
+  expect completed_beside(bakers, depth: 40, until: 200_000) == completed
+}
+
+test "ten times the depth hardly helps that client over a long run" {
+  expect [40, 400].map(depth => completed_beside(10, depth, until: 2_000_000)) == [3225, 3513]
+}
+
 // Your own wrong estimates.
 
 fn anns_shares(anns: [Ticks], bos: [Ticks]) -> Text {
@@ -44,6 +63,24 @@ test "greater overestimates, and items of mixed sizes, lose some share" {
 
   rare_long: List<Ticks> = List.filled_by(101, at => if at == 0 { 10_000 } else { 100 })
   expect anns_shares(rare_long, [1000]) == "48 40 33 13"
+}
+
+test "greater overestimates lose turns when items complete in batches" {
+  (estimate, completed) = each((200, 599), (300, 508), (1000, 298))
+  var scheduler = Scheduler<Int>.new(8), flying = Deque<Ticket>()
+  (ann, bo) = (scheduler.add_client(), scheduler.add_client())
+  for (id, ticks) in [(ann, estimate), (bo, 100)] {
+    for item in 0..1200 { scheduler.submit(id, item, Demand { processor: ticks }, 0) }
+  }
+
+  for _ in 0..150 {
+    while scheduler.admit(0) is some((_, ticket)) { flying.push_back(ticket) }
+    while flying.pop_front() is some(ticket) {
+      scheduler.complete(ticket, Demand { processor: 100 })
+    }
+  }
+
+  expect scheduler.report(ann).completed == completed
 }
 
 // Another client's wrong estimates.

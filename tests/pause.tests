@@ -1,6 +1,7 @@
 // Pausing and resuming, as a caller sees them.
-import drfq { ClientId, Demand, Scheduler, Ticket, Usage }
-import ./helpers { serve }
+import drfq { ClientId, Demand, Resource, Scheduler, Ticket, Usage }
+import drfq/pipeline { Pipeline }
+import ./helpers { demand_of, serve, studio_units }
 
 const bake = Demand { processor: 100 }
 
@@ -109,6 +110,45 @@ test "held items don't keep another client in debt" {
   submit(edit scheduler, bo, "b1 b2")
   submit(edit scheduler, scheduler.add_client(), "c1 c2")
   expect serve(edit scheduler) == "b1 c1 b2 c2"
+}
+
+test "a pause of no length has its client's debt forgotten, if there's no other work just then" {
+  (is_paused, ahead) = each((false, 30), (true, 0))
+  var (scheduler, ann, bo) = studio()
+  for _ in 0..2 { scheduler.submit(ann, "a", Demand { processor: 3000 }, 0) }
+  expect serve(edit scheduler, 1) == "a"
+  if is_paused {
+    scheduler.pause(ann)
+    scheduler.resume(ann)
+  }
+
+  submit(edit scheduler, bo, "b ".repeat(40))
+  expect serve(edit scheduler, ahead + 1) == "b ".repeat(ahead) + "a"
+}
+
+test "a pause doesn't stop the items that are queued for graphics" {
+  var pipeline = Pipeline<Int>.new(40, studio_units)
+  ann = pipeline.add_client()
+  for item in 0..100 { pipeline.submit(ann, item, demand_of((10, 10, 10_000)), 0) }
+  for item in 0..40 {
+    for resource in [Resource.processor, Resource.disk] {
+      expect pipeline.start(resource, 0) == item
+      expect pipeline.finish(resource, 10) is none
+    }
+  }
+
+  for engine in 0..2 { expect pipeline.start_unit(:graphics, engine, 0) == engine }
+  pipeline.pause(ann)
+  for item in 0..40 {
+    expect pipeline.finish_unit(:graphics, item % 2, 10_000)?.item == item
+    expect pipeline.start_unit(:graphics, item % 2, 0)
+      == if item < 38 { some(item + 2) } else { none }
+    for unit in 0..16 { expect pipeline.start_unit(:processor, unit, 0) is none }
+  }
+
+  report = pipeline.report(ann)
+  expect report.completed == 40 and report.waiting == 60
+  expect report.used == Usage { processor: 400, disk: 400, graphics: 400_000 }
 }
 
 type Step = submit(Bool, u8) | admit | complete(u8, u8)

@@ -42,6 +42,22 @@ test "a refused item is dropped" {
   expect Licenses.release.calls.size == 1
 }
 
+test "only a free processor moves a pipeline's earliest time on, even if it gets no work" {
+  var pipeline = Pipeline<Int>.new(1)
+  ann = pipeline.add_client()
+  for item in 0..2 { pipeline.submit(ann, item, Demand {}, 5) }
+  expect pipeline.start(:processor, 10) == 0
+  expect pipeline.start(:processor, 50) is none
+  expect pipeline.earliest_time() == 10
+
+  expect pipeline.finish(:processor, 50) is none
+  expect pipeline.start(:disk, 70) == 0
+  expect pipeline.earliest_time() == 10
+
+  expect pipeline.start(:processor, 80) is none
+  expect pipeline.earliest_time() == 80
+}
+
 // The caller's clock may read anything at each step.
 type Step = submit(u8) | start(Resource, u8) | finish(Resource) | pause | resume
 
