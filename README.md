@@ -232,24 +232,24 @@ proved hold for any weights.
 
 ## Speed and memory
 A `Scheduler`'s call takes amortized time that's logarithmic in the number of clients.
-bench/main.stet times an item's submission, admission and correction together, which took about:
+bench/scheduler.stet times an item's submission, admission and correction together, which took about:
 
 | Busy clients | 8 | 100 | 10,000 | 1,000,000 |
 |-|-|-|-|-|
 | Time for an item | 80 ns | 90 ns | 200 ns | 900 ns |
 
 That's for items that complete in order, as a `Pipeline`'s do at any depth if it has single units
-and no skips. bench/stages.stet times that pipeline and its replay. Completing an item out of order
+and no skips. bench/pipeline_and_replay.stet times that pipeline and its replay. Completing an item out of order
 adds amortized time that's logarithmic in the number of its client's items in flight.
 
-bench/server.stet replays a million jobs from 100 clients on 1,024 processors, 16 disks and 16
-graphics engines, at a depth of 2,000, in about a second. bench/deep.stet runs one client's items at
+test/large_server.sh replays a million jobs from 100 clients on 1,024 processors, 16 disks and 16
+graphics engines, at a depth of 2,000, in about a second. test/large_depth.sh runs one client's items at
 a depth of a million. A million take about half a second, or two if they complete in a random order.
 
-bench/pause.stet pauses and resumes half of 200,000 clients, and serves them all, in about 0.1 s.
+test/many_pauses.sh pauses and resumes half of 200,000 clients, and serves them all, in about 0.1 s.
 
 A client has room for the most items that it has had at once. When it has nothing waiting or in
-flight, it gives that back, unless it's for 16 items or fewer. bench/memory.stet runs 100,000 items
+flight, it gives that back, unless it's for 16 items or fewer. test/finished_batches.sh runs 100,000 items
 for each of 100 clients in turn, in under 100 MiB. A pipeline also keeps room for the most items
 that were ever in flight together, which all of its clients share.
 

@@ -2,5 +2,5 @@
 # Half of 200,000 clients are paused and resumed, and all are served in order in under ten seconds.
 set -e
 mkdir -p tmp
-stet build bench/pause.stet -o tmp/many_pauses
+stet build loads/many_pauses.stet -o tmp/many_pauses
 tmp/many_pauses

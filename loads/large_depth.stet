@@ -1,4 +1,4 @@
-// Times a million items of one client's that overtake each other, at a depth of a million.
+// Runs a million overtaking items at a depth of a million, and checks their use and the time taken.
 import drfq { Demand, Scheduler, Ticket, Units, Usage, Weights }
 import random
 import drfq/pipeline { Skips }
