@@ -51,8 +51,8 @@ pub unique type Ticket {
   // The scheduler only carries these, for a Pipeline.
   internal readonly skips: Skips,
 
-  // Which of its client's charges it is.
-  internal readonly charge: Size,
+  // Which of its client's charges is its estimate.
+  internal readonly charge_index: Size,
 
   // Its client's horizon when the item was admitted, which proved.stet counts passes by.
   internal readonly horizon: VirtualTime,
@@ -81,7 +81,7 @@ internal data Waiting<T: Owned> {
   item: T,
   estimate: Demand,
   skips: Skips,
-  number: Int,
+  submission_number: Int,
   submitted_at: Time,
 }
 
@@ -126,7 +126,10 @@ pub type Scheduler<T: Owned> {
   latest_finish: VirtualTime = 0,
 
   time: Time = 0,
-  next_number: Int = 0,
+
+  // How many items have been submitted, which is the next one's submission number.
+  submitted: Int = 0,
+
   clients: List<Client<T>>,
 
   lineup: Lineup,
@@ -158,7 +161,7 @@ pub type Scheduler<T: Owned> {
   // A new item is numbered after all that are waiting, and none of them is from the future.
   claim every client in @clients {
     every waiting in client.queue.items() {
-      waiting.number < @next_number and waiting.submitted_at <= @time
+      waiting.submission_number < @submitted and waiting.submitted_at <= @time
     }
   }
 
@@ -221,14 +224,14 @@ internal fn Scheduler.enqueue(
   // Room is made now so that `admit` needn't allocate.
   client.room = max(client.room, client.in_flight + client.queue.size + 1)
   client.account.make_room(min(client.room, @depth))
-  number = @next_number
+  submission_number = @submitted
   if client.queue.is_empty() and not client.is_paused {
     client.wake(@virtual_time)
-    @lineup.insert(Entry { start: client.account.clock.start, number, client: id.index })
+    @lineup.insert(Entry { start: client.account.clock.start, submission_number, client: id.index })
   }
 
-  client.queue.push_back(Waiting { item, estimate, skips, number, submitted_at: now })
-  @next_number += 1
+  client.queue.push_back(Waiting { item, estimate, skips, submission_number, submitted_at: now })
+  @submitted += 1
   @waiting += 1
 }
 
@@ -257,13 +260,13 @@ pub fn Scheduler.admit(edit self, now: Time) -> (T, Ticket)? fails ClockWentBack
 
   // No unpaused client has an earlier virtual start, or the same one and an older item.
   claim if succeeds and result is some((_, ticket)) {
-    number = (old self).queue(ticket.client)[0].number
+    submission_number = (old self).queue(ticket.client)[0].submission_number
     ticket.virtual_start == (old self).account(ticket.client).clock.start
       and every rival in old @clients {
         rival.queue.size == 0
           or rival.is_paused
-          or (ticket.virtual_start, number)
-            <= (rival.account.clock.start, rival.queue.items()[0].number)
+          or (ticket.virtual_start, submission_number)
+            <= (rival.account.clock.start, rival.queue.items()[0].submission_number)
       }
   }
 
@@ -277,7 +280,7 @@ pub fn Scheduler.admit(edit self, now: Time) -> (T, Ticket)? fails ClockWentBack
       and ticket.skips == oldest.skips
       and ticket.waited == now - oldest.submitted_at
       and @account(id)
-        .is_charged((old self).account(id), ticket.charge, ticket.estimate, ticket.horizon)
+        .is_charged((old self).account(id), ticket.charge_index, ticket.estimate, ticket.horizon)
       and @virtual_time == max(old @virtual_time, ticket.virtual_start)
       and @keeps_others(old self, id)
   }
@@ -313,12 +316,16 @@ pub fn Scheduler.admit(edit self, now: Time) -> (T, Ticket)? fails ClockWentBack
   // The virtual time can't move while every place is taken, so the last one needs no reach.
   client.horizon = client.horizon.after_admission(@virtual_time, min(client.in_flight, @depth - 1))
   horizon = client.horizon.point
-  charge = client.account.charge(estimate, horizon)
+  charge_index = client.account.charge(estimate, horizon)
   waited = now - submitted_at
   client.total_wait += waited
   client.longest_wait = max(client.longest_wait, waited)
   if client.queue.first() is some(next) {
-    @lineup.replace_first(Entry { ..first, start: client.account.clock.start, number: next.number })
+    @lineup.replace_first(Entry {
+      ..first,
+      start: client.account.clock.start,
+      submission_number: next.submission_number,
+    })
   } else {
     @lineup.remove_first()
   }
@@ -327,7 +334,7 @@ pub fn Scheduler.admit(edit self, now: Time) -> (T, Ticket)? fails ClockWentBack
   @in_flight += 1
   id = ClientId { index: first.client }
   virtual_start = first.start
-  (item, Ticket { client: id, estimate, virtual_start, waited, skips, horizon, charge })
+  (item, Ticket { client: id, estimate, virtual_start, waited, skips, horizon, charge_index })
 }
 
 // Corrects an item's estimate to the ticks that it consumed. Items may complete in any order.
@@ -341,7 +348,8 @@ pub fn Scheduler.complete(edit self, take ticket: Ticket, actual: Demand) {
   spec tally = (old self).tally(id)
 
   claim never allocates
-  claim @account(id).is_corrected((old self).account(id), (old ticket).charge, estimate, actual)
+  claim @account(id)
+    .is_corrected((old self).account(id), (old ticket).charge_index, estimate, actual)
   claim identical(@queue(id), (old self).queue(id)) and @keeps_others(old self, id)
   claim @is_paused(id) == (old self).is_paused(id)
   claim @horizon(id) == (old self).horizon(id)
@@ -362,7 +370,7 @@ pub fn Scheduler.complete(edit self, take ticket: Ticket, actual: Demand) {
 
   edit client = @clients[ticket.client.index]
   estimated_start = client.account.clock.start
-  client.account.correct(ticket.charge, ticket.estimate, actual)
+  client.account.correct(ticket.charge_index, ticket.estimate, actual)
   client.in_flight -= 1
   client.completed += 1
   start = client.account.clock.start
@@ -418,9 +426,9 @@ pub fn Scheduler.resume(edit self, id: ClientId) {
   edit client = @clients[id.index]
   if not client.is_paused { return }
   client.is_paused = false
-  number = client.queue.first()?.number else return
+  submission_number = client.queue.first()?.submission_number else return
   client.wake(@virtual_time)
-  @lineup.insert(Entry { start: client.account.clock.start, number, client: id.index })
+  @lineup.insert(Entry { start: client.account.clock.start, submission_number, client: id.index })
 }
 
 pub fn Scheduler.is_paused(self, id: ClientId) -> Bool {
@@ -502,7 +510,7 @@ spec fn Scheduler.has_queued(
   skips: Skips,
   now: Time,
 ) -> Bool {
-  added = Waiting { item, estimate, skips, number: before.next_number, submitted_at: now }
+  added = Waiting { item, estimate, skips, submission_number: before.submitted, submitted_at: now }
   identical(@queue(id), before.queue(id) + [added])
     and @keeps_others(before, id)
     and @clocks() == before.clocks()
@@ -548,5 +556,9 @@ spec fn Scheduler.keeps_others(self, before: Scheduler<T>, id: ClientId) -> Bool
 spec fn entry_for<T: Owned>(client: Client<T>, index: Size) -> Entry? {
   if client.is_paused { return none }
   oldest = try client.queue.items().first()
-  Entry { start: client.account.clock.start, number: oldest.number, client: index }
+  Entry {
+    start: client.account.clock.start,
+    submission_number: oldest.submission_number,
+    client: index,
+  }
 }

@@ -42,11 +42,11 @@ UnknownUnit is Shown {
 // An item is on a unit of a resource or, with no unit, is ready for that resource.
 internal data Place { resource: Resource, unit: Size? = none }
 
-// `number` counts admissions.
+// An item that's in flight. Admissions are numbered from 0.
 internal data Flight<T: Owned> {
   item: T,
   ticket: Ticket,
-  number: Int,
+  admission_number: Int,
   actual: Demand = Demand {},
   place: ProofOnly<Place>,
 }
@@ -83,12 +83,14 @@ pub type Pipeline<T: Owned> {
       @stages[Int(resource)].ready.count(entry) == Int(
         @flight(entry.slot) is some(flight)
           and flight.is_ready_for(resource)
-          and flight.number == entry.number
+          and flight.admission_number == entry.admission_number
       )
     }
   }
   claim every held in @flights {
-    if held is some(flight) { flight.is_on_course() and flight.number < @admitted }
+    if held is some(flight) {
+      flight.is_on_course() and flight.admission_number < @admitted
+    }
   }
   // A new item never takes another's slot.
   claim every slot in @vacant { slot < @flights.size and @flights[slot] is none }
@@ -233,7 +235,7 @@ inline fn Pipeline.begin(edit self, resource: Resource, unit: Size, now: Time) -
   claim if succeeds and resource == :processor and result is some(slot) {
     (old self).flight(slot) is none
       and @flight(slot) is some(flight)
-      and flight.number == old @admitted
+      and flight.admission_number == old @admitted
       and flight.is_admitted_from(old @scheduler, now)
   }
 
@@ -246,7 +248,9 @@ inline fn Pipeline.begin(edit self, resource: Resource, unit: Size, now: Time) -
         some(Flight { ..flight, place: proof_only(Place { resource, unit }) }),
       )
       and every held in old @flights {
-        if held is some(other) and other.is_ready_for(resource) { flight.number <= other.number }
+        if held is some(other) and other.is_ready_for(resource) {
+          flight.admission_number <= other.admission_number
+        }
       }
   }
 
@@ -255,7 +259,8 @@ inline fn Pipeline.begin(edit self, resource: Resource, unit: Size, now: Time) -
 
   prove every slot, held in @flights {
     if held is some(flight) and flight.is_ready_for(resource) {
-      @stages[Int(resource)].ready.count(Ready { number: flight.number, slot }) == 1
+      @stages[Int(resource)].ready.count(Ready { admission_number: flight.admission_number, slot })
+        == 1
     }
   }
 
@@ -275,7 +280,7 @@ fn Pipeline.admit(edit self, unit: Size, now: Time) -> Size? fails ClockWentBack
   spec place = Place { resource: :processor, unit }
   slot = @vacant.pop() else @flights.size
   if slot == @flights.size { @flights.push(none) }
-  @flights[slot] = Flight { item, ticket, number: @admitted, place: proof_only(place) }
+  @flights[slot] = Flight { item, ticket, admission_number: @admitted, place: proof_only(place) }
   @admitted += 1
   @stages[Int(Resource.processor)].running[unit] = slot
   slot
@@ -314,7 +319,7 @@ inline fn Pipeline.end(edit self, resource: Resource, unit: Size, ticks: Ticks) 
   flight.actual = with_ticks(flight.actual, resource, ticks)
   if next_visit(flight.ticket.skips, resource) is some(next) {
     flight.place = proof_only(Place { resource: next })
-    @stages[Int(next)].ready.push(Ready { number: flight.number, slot })
+    @stages[Int(next)].ready.push(Ready { admission_number: flight.admission_number, slot })
     return none
   }
 

@@ -94,7 +94,7 @@ pub type Run {
   claim @scheduler.account(@watched).clock.charges == @charges
   claim every ticket in @tickets {
     ticket.client != @watched
-      or (@charges.get(ticket.charge) is some(charge) and charge.from == ticket.horizon)
+      or (@charges.get(ticket.charge_index) is some(charge) and charge.from == ticket.horizon)
   }
 
   // Whatever it estimates and consumes, it gets at most three depths of items in ahead of a rival,
@@ -187,15 +187,15 @@ pub fn Run.admit(edit self, now: Time) {
   (item, ticket) = @scheduler.admit(now) else return
   if ticket.client == @watched {
     @admitted.push(Admission { item, at: now, waited: ticket.waited })
-    @fair_clock += @prices.charge(ticket.estimate)
+    @fair_clock += @prices.cost_of(ticket.estimate)
     @charges.push(Charge {
       from: ticket.horizon,
-      cost: @prices.charge(ticket.estimate),
+      cost: @prices.cost_of(ticket.estimate),
       is_estimate: true,
     })
 
     if ticket.virtual_start <= @mark {
-      if @passes.late == 0 { @passes.first_late = ticket.charge }
+      if @passes.late == 0 { @passes.first_late = ticket.charge_index }
       if ticket.horizon < @reached { @passes.early += 1 } else { @passes.late += 1 }
     }
   }
@@ -208,12 +208,12 @@ pub fn Run.complete(edit self, at: Size, actual: Demand) {
   ticket = @tickets.remove(at)
   if ticket.client == @watched {
     @consumed.push(actual)
-    correction = @prices.charge(actual) - @prices.charge(ticket.estimate)
+    correction = @prices.cost_of(actual) - @prices.cost_of(ticket.estimate)
     @fair_clock += correction
-    @charges[ticket.charge].is_estimate = false
+    @charges[ticket.charge_index].is_estimate = false
     if correction < 0 {
       @has_overestimated = true
-      @charges[ticket.charge].cost = @prices.charge(actual)
+      @charges[ticket.charge_index].cost = @prices.cost_of(actual)
     } else if correction > 0 {
       @charges.push(Charge { cost: correction })
     }
@@ -258,8 +258,8 @@ pub type PaddedRun {
   exact: List<Charge> = [],
 }
   claim @scheduler.has(@watched) and 0 <= @padding <= @cost
-  claim @scheduler.account(@watched).prices.charge(@actual) == @cost
-  claim @scheduler.account(@watched).prices.charge(@estimate) == @cost + @padding
+  claim @scheduler.account(@watched).prices.cost_of(@actual) == @cost
+  claim @scheduler.account(@watched).prices.cost_of(@estimate) == @cost + @padding
   claim every waiting in @scheduler.queue(@watched) { waiting.estimate == @estimate }
   claim every ticket in @tickets { ticket.client != @watched or ticket.estimate == @estimate }
 
@@ -286,8 +286,8 @@ pub fn PaddedRun.new(
   for each_weights in others { _ = scheduler.add_client(each_weights) }
   watched = scheduler.add_client(weights)
   prices = Prices(weights, units)
-  cost = prices.charge(actual)
-  PaddedRun { scheduler, watched, estimate, actual, cost, padding: prices.charge(estimate) - cost }
+  cost = prices.cost_of(actual)
+  PaddedRun { scheduler, watched, estimate, actual, cost, padding: prices.cost_of(estimate) - cost }
 }
 
 pub fn PaddedRun.add_client(edit self, weights: Weights) -> ClientId {
@@ -579,16 +579,16 @@ pub type OrderRun {
     at = Int(resource)
     @pipeline.running(resource)[0] == if @is_busy[at] { some(@slots[@finished[at]]) } else { none }
   }
-  claim every number in @finished[2]..@slots.size {
-    @pipeline.flight(@slots[number])?.number == number
+  claim every admission_number in @finished[2]..@slots.size {
+    @pipeline.flight(@slots[admission_number])?.admission_number == admission_number
   }
   claim every slot, held in @pipeline.flights {
     if held is some(flight) {
-      @finished[2] <= flight.number < @admitted.size
-        and @slots[flight.number] == slot
-        and flight.item == @admitted[flight.number]
+      @finished[2] <= flight.admission_number < @admitted.size
+        and @slots[flight.admission_number] == slot
+        and flight.item == @admitted[flight.admission_number]
         and flight.ticket.skips == Skips {}
-        and flight.place.resource == first_unfinished(@finished, flight.number)
+        and flight.place.resource == first_unfinished(@finished, flight.admission_number)
     }
   }
 
@@ -620,7 +620,7 @@ pub fn OrderRun.start(edit self, resource: Resource, now: Time) -> Int? {
   prove if stage > 0 and not @is_busy[stage] and @finished[stage] < @finished[stage - 1] {
     @pipeline.flight(@slots[@finished[stage]]) is some(next)
       and next.is_ready_for(resource)
-      and next.number == @finished[stage]
+      and next.admission_number == @finished[stage]
   }
 
   item = try @pipeline.start(resource, now)
@@ -652,6 +652,12 @@ spec fn skips_nothing(scheduler: Scheduler<Int>) -> Bool {
   }
 }
 
-spec fn first_unfinished(finished: [Size; 3], number: Int) -> Resource {
-  if number >= finished[0] { :processor } else if number >= finished[1] { :disk } else { :graphics }
+spec fn first_unfinished(finished: [Size; 3], admission_number: Int) -> Resource {
+  if admission_number >= finished[0] {
+    :processor
+  } else if admission_number >= finished[1] {
+    :disk
+  } else {
+    :graphics
+  }
 }

@@ -43,7 +43,7 @@ pub fn Account.wake(edit self, virtual_time: VirtualTime) {
   @clock.charge(virtual_time, cost: 0)
 }
 
-// Charges for an item that's being admitted, and returns the number to give to `correct`.
+// Charges for an item that's being admitted, and returns the index to give to `correct`.
 //
 // Only a refund can leave a client behind its `horizon`, and it then gives up the difference. If it
 // could keep it, it could overestimate for an hour and then have the machine to itself.
@@ -53,14 +53,14 @@ pub fn Account.charge(edit self, estimate: Demand, horizon: VirtualTime) -> Size
   @used.processor += estimate.processor
   @used.disk += estimate.disk
   @used.graphics += estimate.graphics
-  @clock.charge_estimate(horizon, @prices.charge(estimate))
+  @clock.charge_estimate(horizon, @prices.cost_of(estimate))
 }
 
 // Replaces an item's estimate with what it consumed, which may lean on a different resource.
-pub fn Account.correct(edit self, number: Size, estimate: Demand, actual: Demand) {
-  claim @is_corrected(old self, number, estimate, actual)
+pub fn Account.correct(edit self, charge_index: Size, estimate: Demand, actual: Demand) {
+  claim @is_corrected(old self, charge_index, estimate, actual)
 
-  @clock.settle(number, @prices.charge(estimate), @prices.charge(actual))
+  @clock.settle(charge_index, @prices.cost_of(estimate), @prices.cost_of(actual))
   @used.processor += actual.processor - estimate.processor
   @used.disk += actual.disk - estimate.disk
   @used.graphics += actual.graphics - estimate.graphics
@@ -69,14 +69,14 @@ pub fn Account.correct(edit self, number: Size, estimate: Demand, actual: Demand
 pub spec fn Account.is_charged(
   self,
   before: Account,
-  number: Size,
+  charge_index: Size,
   estimate: Demand,
   horizon: VirtualTime,
 ) -> Bool {
-  cost = before.prices.charge(estimate)
+  cost = before.prices.cost_of(estimate)
   horizon >= 0
     and @clock.start == max(before.clock.start, horizon) + cost
-    and number == before.clock.charges.size
+    and charge_index == before.clock.charges.size
     and @clock.charges == before.clock.charges + [Charge { from: horizon, cost, is_estimate: true }]
     and is_adjusted(before.used, @used, estimate, Demand {})
     and @prices == before.prices
@@ -86,13 +86,13 @@ pub spec fn Account.is_charged(
 pub spec fn Account.is_corrected(
   self,
   before: Account,
-  number: Size,
+  charge_index: Size,
   estimate: Demand,
   actual: Demand,
 ) -> Bool {
-  (charged, cost) = (before.prices.charge(estimate), before.prices.charge(actual))
+  (charged, cost) = (before.prices.cost_of(estimate), before.prices.cost_of(actual))
   cost - charged <= @clock.start - before.clock.start <= max(cost - charged, 0)
-    and is_settled(before.clock.charges, @clock.charges, number, charged, cost)
+    and is_settled(before.clock.charges, @clock.charges, charge_index, charged, cost)
     and is_adjusted(before.used, @used, actual, estimate)
     and @prices == before.prices
 }

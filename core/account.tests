@@ -8,11 +8,15 @@ fn new_account() -> Account {
 
 test "a correction can move the charge to another resource" {
   var account = new_account()
-  number = account.charge(Demand { processor: 10, disk: 1 }, 0)
+  charge_index = account.charge(Demand { processor: 10, disk: 1 }, 0)
   expect account.clock.start == 10 * virtual_tick
   expect account.used == Usage { processor: 10, disk: 1 }
 
-  account.correct(number, Demand { processor: 10, disk: 1 }, Demand { processor: 2, graphics: 30 })
+  account.correct(
+    charge_index,
+    Demand { processor: 10, disk: 1 },
+    Demand { processor: 2, graphics: 30 },
+  )
   expect account.clock.start == 30 * virtual_tick
   expect account.used == Usage { processor: 2, graphics: 30 }
 }
@@ -29,9 +33,9 @@ test "waking keeps a debt and drops a credit" {
 
 test "a refund stops where the client woke, but its use is corrected in full" {
   var account = new_account()
-  number = account.charge(Demand { disk: 100 }, 0)
+  charge_index = account.charge(Demand { disk: 100 }, 0)
   account.wake(60 * virtual_tick)
-  account.correct(number, Demand { disk: 100 }, Demand { disk: 1 })
+  account.correct(charge_index, Demand { disk: 100 }, Demand { disk: 1 })
   expect account.clock.start == 60 * virtual_tick and account.used == Usage { disk: 1 }
 }
 

@@ -19,9 +19,9 @@ pub type VirtualClock {
   // The virtual start of the client's next item.
   pub readonly start: VirtualTime = 0,
 
-  // Charges are numbered by their positions here. Only proofs keep the whole list.
+  // A charge is known by its index here. Only proofs keep the whole list.
   pub readonly charges: ProofOnly<List<Charge>> = proof_only([]),
-  next_number: Size = 0,
+  next_charge_index: Size = 0,
 
   // The first `count` are in use, oldest first, and the rest are room. Each also covers the settled
   // charges just before its own, and `top` covers those that came after them all.
@@ -33,7 +33,7 @@ pub type VirtualClock {
   settled: Size = 0,
   likely_next: Size = 0,
 }
-  claim @start == reading(@charges) and @next_number == @charges.size
+  claim @start == reading(@charges) and @next_charge_index == @charges.size
   claim @count <= @layers.size and are_linked(@layers[..@count])
   claim are_stacked(@layers[..@count], @charges)
   claim @top == reading(@charges[boundary(@layers, @count)..])
@@ -68,30 +68,30 @@ pub fn VirtualClock.charge(edit self, from: Cost, cost: Cost) {
   @add(Charge { from, cost })
 }
 
-// Adds a charge that `settle` will correct, and returns its number. There has to be room for it.
+// Adds a charge that `settle` will correct, and returns its index. There has to be room for it.
 pub fn VirtualClock.charge_estimate(edit self, from: Cost, estimate: Cost) -> Size {
   claim result == old @charges.size
   claim @charges == old @charges + [Charge { from, cost: estimate, is_estimate: true }]
   claim @start == max(old @start, from) + estimate
 
-  number = @next_number
+  charge_index = @next_charge_index
   @add(Charge { from, cost: estimate, is_estimate: true })
-  @layers[@count] = Layer { number, estimate, amount: @top, empty_from: @count }
+  @layers[@count] = Layer { charge_index, estimate, amount: @top, empty_from: @count }
   @count += 1
   @top = 0
-  number
+  charge_index
 }
 
 // Corrects an estimate. If it was too low, the rest is a new charge.
-pub fn VirtualClock.settle(edit self, number: Size, estimate: Cost, cost: Cost) {
-  claim is_settled(old @charges, @charges, number, estimate, cost)
+pub fn VirtualClock.settle(edit self, charge_index: Size, estimate: Cost, cost: Cost) {
+  claim is_settled(old @charges, @charges, charge_index, estimate, cost)
   claim old @start - estimate + cost <= @start <= old @start + max(cost - estimate, 0)
 
-  at = @position_of(number, estimate)
+  at = @position_of(charge_index, estimate)
   @layers[at].estimate = none
   proof layers_add_up(@layers[..at + 1], @charges)
-  proof readings_after_refund(@charges, number, min(estimate, cost))
-  @charges = proof_only(settled_at(@charges, number, min(estimate, cost)))
+  proof readings_after_refund(@charges, charge_index, min(estimate, cost))
+  @charges = proof_only(settled_at(@charges, charge_index, min(estimate, cost)))
   if cost < estimate { @start -= drain(edit @layers[..at + 1], estimate - cost) }
   if cost > estimate { @charge(0, cost - estimate) }
   @settled += 1
@@ -110,7 +110,7 @@ fn VirtualClock.add(edit self, charge: Charge) {
   @top = max(@top, charge.from) + charge.cost
   @start = max(@start, charge.from) + charge.cost
   @charges = proof_only(@charges + [charge])
-  @next_number += 1
+  @next_charge_index += 1
 }
 
 // Merges each settled layer into the one above it.
@@ -141,8 +141,8 @@ fn VirtualClock.pack(edit self) {
   @top += amount
 }
 
-fn VirtualClock.position_of(self, number: Size, estimate: Cost) -> Size {
-  claim result < @count and @layers[result].number == number
+fn VirtualClock.position_of(self, charge_index: Size, estimate: Cost) -> Size {
+  claim result < @count and @layers[result].charge_index == charge_index
   claim @layers[result].estimate == estimate
 
   // Items usually complete in order, so the likely one is tried before the rest are halved.
@@ -151,8 +151,8 @@ fn VirtualClock.position_of(self, number: Size, estimate: Cost) -> Size {
     invariant 0 <= low and high <= @count and (low >= high or at < @count)
 
     layer = @layers[at]
-    if layer.number == number and layer.estimate == estimate { return at }
-    if layer.number < number { low = at + 1 } else { high = at }
+    if layer.charge_index == charge_index and layer.estimate == estimate { return at }
+    if layer.charge_index < charge_index { low = at + 1 } else { high = at }
     at = (low + high) / 2
   }
 
@@ -171,18 +171,18 @@ pub spec fn reading(charges: [Charge]) -> Int {
 pub spec fn is_settled(
   before: [Charge],
   after: [Charge],
-  number: Size,
+  charge_index: Size,
   estimate: Cost,
   cost: Cost,
 ) -> Bool {
-  number < before.size
-    and before[number].is_estimate
-    and before[number].cost == estimate
+  charge_index < before.size
+    and before[charge_index].is_estimate
+    and before[charge_index].cost == estimate
     and after
-      == settled_at(before, number, min(estimate, cost))
+      == settled_at(before, charge_index, min(estimate, cost))
         + if cost > estimate { [Charge { cost: cost - estimate }] } else { [] }
 }
 
-spec fn settled_at(charges: [Charge], number: Size, cost: Cost) -> [Charge] {
-  charges.with_item_at(number, Charge { from: charges[number].from, cost })
+spec fn settled_at(charges: [Charge], charge_index: Size, cost: Cost) -> [Charge] {
+  charges.with_item_at(charge_index, Charge { from: charges[charge_index].from, cost })
 }

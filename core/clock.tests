@@ -24,13 +24,13 @@ test "a clock reads what it would if its refunded estimates had been right" (
         charges.push(Charge { from, cost })
       }
       :settle(pick, cost) => if not pending.is_empty() {
-        number = pending.remove((pick else 0) % pending.size)
-        estimate = charges[number].cost
-        clock.settle(number, estimate, cost)
+        charge_index = pending.remove((pick else 0) % pending.size)
+        estimate = charges[charge_index].cost
+        clock.settle(charge_index, estimate, cost)
         if cost > estimate {
           charges.push(Charge { cost: cost - estimate })
         } else {
-          charges[number].cost = cost
+          charges[charge_index].cost = cost
         }
       }
     }

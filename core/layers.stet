@@ -7,7 +7,7 @@ pub type Cost = VirtualTime where it >= 0
 
 pub data Layer {
   // Which charge it's for, and that charge's estimate until it's settled.
-  number: Size = 0,
+  charge_index: Size = 0,
   estimate: Cost? = none,
 
   amount: Cost = 0,

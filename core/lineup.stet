@@ -9,8 +9,8 @@ import ./resources { VirtualTime }
 
 const arity = 4  // earliest_sibling is written for this number.
 
-// `number` counts submissions, so it breaks a tie in favor of the older item.
-pub data Entry { start: VirtualTime, number: Int, client: Size }
+// The submission number breaks a tie in favor of the older item.
+pub data Entry { start: VirtualTime, submission_number: Int, client: Size }
 
 pub type Lineup { slots: Slots = Slots {} }
   claim @slots.is_heap()
@@ -112,9 +112,10 @@ pub fn Lineup.move(edit self, client: Size, start: VirtualTime) {
 
 // This uses & and | because a branch on either half would be hard to predict.
 fn Entry.is_before(self, other: Entry) -> Bool {
-  claim result == ((@start, @number) < (other.start, other.number))
+  claim result == ((@start, @submission_number) < (other.start, other.submission_number))
 
-  (@start < other.start) | ((@start == other.start) & (@number < other.number))
+  (@start < other.start)
+    | ((@start == other.start) & (@submission_number < other.submission_number))
 }
 
 // Both sifts move a hole, and write the entry once, where the hole ends up.
@@ -207,5 +208,5 @@ pub spec fn Lineup.changes_only(self, before: Lineup, client: Int, entry: Entry?
 }
 
 pub spec fn precedes(a: Entry, b: Entry) -> Bool {
-  a.start < b.start or (a.start == b.start and a.number < b.number)
+  a.start < b.start or (a.start == b.start and a.submission_number < b.submission_number)
 }

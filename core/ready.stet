@@ -3,13 +3,13 @@
 // Most items get there in the order of their admission, and on single units with no skips they all
 // do. Those go in a plain queue, and only one that was overtaken pays for a heap.
 
-// `number` counts admissions, and `slot` is where the pipeline keeps the item.
-pub data Ready { number: Int, slot: Size }
+// `slot` is where the pipeline keeps the item.
+pub data Ready { admission_number: Int, slot: Size }
 
 pub type ReadyQueue { in_order: Deque<Ready> = Deque(), overtaken: Heap<Ready> = Heap() }
   claim every later in 0..@in_order.size {
     every earlier in 0..later {
-      @in_order.items()[earlier].number <= @in_order.items()[later].number
+      @in_order.items()[earlier].admission_number <= @in_order.items()[later].admission_number
     }
   }
   claim is_heap(@overtaken.items(), is_earlier)
@@ -32,7 +32,7 @@ pub fn ReadyQueue.push(edit self, added: Ready) {
   }
 }
 
-// Removes the entry with the lowest number.
+// Removes the entry that was admitted earliest.
 pub inline fn ReadyQueue.pop(edit self) -> Ready? {
   claim every entry: Ready {
     @count(entry) == (old self).count(entry) - Int(result == entry)
@@ -40,7 +40,8 @@ pub inline fn ReadyQueue.pop(edit self) -> Ready? {
 
   claim if result is none { identical(self, old self) }
   claim every entry: Ready {
-    (old self).count(entry) == 0 or (result is some(first) and first.number <= entry.number)
+    (old self).count(entry) == 0
+      or (result is some(first) and first.admission_number <= entry.admission_number)
   }
 
   late = @overtaken.peek() else return @in_order.pop_front()
@@ -48,7 +49,7 @@ pub inline fn ReadyQueue.pop(edit self) -> Ready? {
   @overtaken.pop(is_earlier)
 }
 
-fn is_earlier(a: Ready, b: Ready) -> Bool { a.number < b.number }
+fn is_earlier(a: Ready, b: Ready) -> Bool { a.admission_number < b.admission_number }
 
 // How many times the queue has this entry.
 pub spec fn ReadyQueue.count(self, entry: Ready) -> Int {

@@ -4,11 +4,11 @@ test "entries come out lowest first, in whatever order they went in" (steps: Lis
   var queue = ReadyQueue(), sorted = List<Ready>()
   for step in steps {
     match step {
-      :push(number) => {
-        entry = Ready { number, slot: 255 - number }
+      :push(admission_number) => {
+        entry = Ready { admission_number, slot: 255 - admission_number }
         queue.push(entry)
         sorted.push(entry)
-        sorted.sort_by(each => -each.number)
+        sorted.sort_by(each => -each.admission_number)
       }
       :pop => expect queue.pop() == sorted.pop()
     }

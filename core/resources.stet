@@ -81,7 +81,7 @@ pub fn Prices.new(weights: Weights, units: Units = Units {}) -> Prices {
 
 // Returns the largest weighted demand. A demand of nothing costs as much as the cheapest tick, or
 // any number of them could go ahead of a waiting client.
-pub fn Prices.charge(self, demand: Demand) -> VirtualTime {
+pub fn Prices.cost_of(self, demand: Demand) -> VirtualTime {
   spec costs = [demand.processor * @processor, demand.disk * @disk, demand.graphics * @graphics]
 
   claim if demand == Demand {} {
@@ -104,7 +104,9 @@ pub fn Prices.charge(self, demand: Demand) -> VirtualTime {
 pub fn Prices.bottleneck(self, used: Usage) -> Resource? {
   claim (result is none) == (used == Usage {})
   claim if result is some(bottleneck) {
-    every other: Resource { @cost_of(used, other) <= @cost_of(used, bottleneck) }
+    every other: Resource {
+      @weighted_use(used, other) <= @weighted_use(used, bottleneck)
+    }
   }
 
   if used == Usage {} { return none }
@@ -120,7 +122,7 @@ pub fn Prices.bottleneck(self, used: Usage) -> Resource? {
   }
 }
 
-pub spec fn Prices.cost_of(self, used: Usage, resource: Resource) -> Int {
+pub spec fn Prices.weighted_use(self, used: Usage, resource: Resource) -> Int {
   match resource {
     :processor => used.processor * @processor
     :disk => used.disk * @disk

@@ -1,9 +1,9 @@
 const even = Prices(Weights {})
 
 test "an item is charged for its largest demand alone" {
-  expect even.charge(Demand { processor: 9, disk: 2, graphics: 4 }) == 9 * virtual_tick
-  expect even.charge(Demand { processor: 1, disk: 7, graphics: 7 }) == 7 * virtual_tick
-  expect even.charge(Demand { graphics: 3 }) == 3 * virtual_tick
+  expect even.cost_of(Demand { processor: 9, disk: 2, graphics: 4 }) == 9 * virtual_tick
+  expect even.cost_of(Demand { processor: 1, disk: 7, graphics: 7 }) == 7 * virtual_tick
+  expect even.cost_of(Demand { graphics: 3 }) == 3 * virtual_tick
 }
 
 test "a demand of nothing costs one tick of the resource with the greatest weight" (
@@ -18,39 +18,39 @@ test "a demand of nothing costs one tick of the resource with the greatest weigh
     Demand { graphics: 1 }
   }
 
-  expect prices.charge(Demand {}) == prices.charge(one_tick)
-  expect even.charge(Demand {}) == virtual_tick
+  expect prices.cost_of(Demand {}) == prices.cost_of(one_tick)
+  expect even.cost_of(Demand {}) == virtual_tick
 }
 
 test "a weight can change which demand is the largest" {
   prices = Prices(Weights { disk: 4 })
-  expect prices.charge(Demand { processor: 3, disk: 8 }) == 3 * virtual_tick
-  expect prices.charge(Demand { processor: 3, disk: 16 }) == 4 * virtual_tick
+  expect prices.cost_of(Demand { processor: 3, disk: 8 }) == 3 * virtual_tick
+  expect prices.cost_of(Demand { processor: 3, disk: 16 }) == 4 * virtual_tick
   expect prices.bottleneck(Usage { processor: 3, disk: 8 }) == :processor
   expect prices.bottleneck(Usage { processor: 3, disk: 16 }) == :disk
 }
 
 test "small weights divide exactly" {
   weight = each(1..17)
-  expect Prices(Weights.all(weight)).charge(Demand { disk: weight }) == virtual_tick
+  expect Prices(Weights.all(weight)).cost_of(Demand { disk: weight }) == virtual_tick
 }
 
 test "no weight is off by two parts in a million" (weight: Weight) {
-  error = virtual_tick - Prices(Weights.all(weight)).charge(Demand { disk: weight })
+  error = virtual_tick - Prices(Weights.all(weight)).cost_of(Demand { disk: weight })
   expect 0 <= error * 500_000 < virtual_tick
 }
 
 test "units count as weight does" {
   prices = Prices(Weights { disk: 3 }, Units { processor: 16, disk: 2, graphics: 5 })
   demand = each(Demand { processor: 16 }, Demand { disk: 6 }, Demand { graphics: 5 })
-  expect prices.charge(demand) == virtual_tick
-  expect prices.charge(Demand {}) == virtual_tick / 16
+  expect prices.cost_of(demand) == virtual_tick
+  expect prices.cost_of(Demand {}) == virtual_tick / 16
   expect prices.bottleneck(Usage { processor: 31, disk: 12, graphics: 9 }) == :disk
 }
 
 fn expect_close_price(weight: Weight, count: UnitCount) {
   prices = Prices(Weights.all(weight), Units { disk: count })
-  error = virtual_tick - prices.charge(Demand { disk: weight * count })
+  error = virtual_tick - prices.cost_of(Demand { disk: weight * count })
   expect 0 <= error * (if weight * count <= 1 << 20 { 500_000 } else { 700 }) < virtual_tick
 }
 
@@ -66,7 +66,7 @@ test "the greatest weights on the most units are off by less than a part in 700"
 }
 
 test "the largest demand can be charged" {
-  expect even.charge(Demand { graphics: 1 << 56 }) == i128(1 << 56) * virtual_tick
+  expect even.cost_of(Demand { graphics: 1 << 56 }) == i128(1 << 56) * virtual_tick
 }
 
 test "a tie for the bottleneck goes to the earlier resource, and no use has none" {

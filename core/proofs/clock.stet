@@ -9,20 +9,20 @@ spec fn total_cost(charges: [Charge]) -> Int {
 
 // Where the charges that this layer covers begin.
 spec fn boundary(layers: [Layer], at: Int) -> Int {
-  if 0 < at <= layers.size { layers[at - 1].number + 1 } else { 0 }
+  if 0 < at <= layers.size { layers[at - 1].charge_index + 1 } else { 0 }
 }
 
 spec fn are_stacked(layers: [Layer], charges: [Charge]) -> Bool {
   (every at, layer in layers {
-    boundary(layers, at) <= layer.number < charges.size
+    boundary(layers, at) <= layer.charge_index < charges.size
       and layer.amount
-        == reading(charges[boundary(layers, at)..]) - reading(charges[layer.number + 1..])
+        == reading(charges[boundary(layers, at)..]) - reading(charges[layer.charge_index + 1..])
       and if layer.estimate is some(estimate) {
-        charges[layer.number].is_estimate and charges[layer.number].cost == estimate
+        charges[layer.charge_index].is_estimate and charges[layer.charge_index].cost == estimate
       }
   })
     and every later in 0..layers.size {
-      every earlier in 0..later { layers[earlier].number < layers[later].number }
+      every earlier in 0..later { layers[earlier].charge_index < layers[later].charge_index }
     }
 }
 
@@ -45,25 +45,27 @@ proof fn readings_after_charge(charges: [Charge], charge: Charge) {
 }
 
 // A refund lowers a reading that has its charge, but not below what the later charges come to.
-proof fn readings_after_refund(charges: [Charge], number: Size, cost: Cost) {
-  require number < charges.size and cost <= charges[number].cost
+proof fn readings_after_refund(charges: [Charge], charge_index: Size, cost: Cost) {
+  require charge_index < charges.size and cost <= charges[charge_index].cost
 
-  spec after = settled_at(charges, number, cost)
-  spec refund = charges[number].cost - cost
+  spec after = settled_at(charges, charge_index, cost)
+  spec refund = charges[charge_index].cost - cost
 
-  claim every from in 0..=number {
-    reading(after[from..]) == max(reading(charges[from..]) - refund, reading(charges[number + 1..]))
-      and reading(charges[from..]) >= reading(charges[number + 1..])
+  claim every from in 0..=charge_index {
+    reading(after[from..])
+        == max(reading(charges[from..]) - refund, reading(charges[charge_index + 1..]))
+      and reading(charges[from..]) >= reading(charges[charge_index + 1..])
   }
 
-  claim every from in number + 1..=charges.size { after[from..] == charges[from..] }
+  claim every from in charge_index + 1..=charges.size { after[from..] == charges[from..] }
 
-  prove every from in 0..=number {
-    reading(after[from..]) == max(reading(charges[from..]) - refund, reading(charges[number + 1..]))
-      and reading(charges[from..]) >= reading(charges[number + 1..])
+  prove every from in 0..=charge_index {
+    reading(after[from..])
+        == max(reading(charges[from..]) - refund, reading(charges[charge_index + 1..]))
+      and reading(charges[from..]) >= reading(charges[charge_index + 1..])
   } by {
-    readings_join(charges, from, number + 1, charges.size)
-    readings_join(after, from, number + 1, charges.size)
+    readings_join(charges, from, charge_index + 1, charges.size)
+    readings_join(after, from, charge_index + 1, charges.size)
   }
 }
 

@@ -12,7 +12,7 @@ pub spec fn are_linked(layers: [Layer]) -> Bool {
 // Each layer keeps what's left of it once those above have given all that they can.
 spec fn is_drained(after: [Layer], before: [Layer], amount: Int) -> Bool {
   after.size == before.size and every at, layer in after {
-    layer.number == before[at].number
+    layer.charge_index == before[at].charge_index
       and layer.estimate == before[at].estimate
       and layer.amount == min(before[at].amount, max(total(before[at..]) - amount, 0))
   }
