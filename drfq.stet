@@ -6,6 +6,7 @@
 pub module
 
 import ./core/account { Account }
+import ./core/client { Admitted, Client, Waiting }
 import ./core/clock { Charge }
 import ./core/horizon { Horizon }
 import ./core/lineup { Entry, Lineup }
@@ -20,9 +21,8 @@ pub type Weights = resources.Weights
 pub type UnitCount = resources.UnitCount
 pub type Units = resources.Units
 pub type VirtualTime = resources.VirtualTime
-
-// A reading of the caller's clock, in ticks.
-pub type Time = Int where it >= 0
+pub type Time = resources.Time
+pub type Depth = resources.Depth
 
 // A call was given an earlier time than the one before it, and changed nothing.
 pub data ClockWentBack { latest: Time, given: Time }
@@ -30,9 +30,6 @@ pub data ClockWentBack { latest: Time, given: Time }
 ClockWentBack is Shown {
   fn text(self) -> Text { "the clock went back from {@latest} to {@given}" }
 }
-
-// The most items that may be in flight, which means admitted and not yet completed.
-pub type Depth = Int where it >= 1
 
 // Clients are numbered from 0 as they're added. Use an id only with the scheduler that it came
 // from.
@@ -75,38 +72,6 @@ pub data Report {
   waiting: Size,
   in_flight: Size,
   completed: Int,
-}
-
-internal data Waiting<T: Owned> {
-  item: T,
-  estimate: Demand,
-  skips: Skips,
-  submission_number: Int,
-  submitted_at: Time,
-}
-
-// A client with no items keeps its room only if it's for this many at most. That saves one with a
-// short queue from allocating for each item.
-const spare_room = 16
-
-type Client<T: Owned> {
-  account: Account,
-  horizon: Horizon = Horizon {},
-  queue: Deque<Waiting<T>>,
-
-  // The most items that it has had at once, waiting or in flight, since it last gave back its room.
-  room: Size = 0,
-
-  is_paused: Bool = false,
-  in_flight: Size = 0,
-  completed: Int = 0,
-  total_wait: i128 = 0,
-  longest_wait: Time = 0,
-}
-
-fn Client.wake(edit self, virtual_time: VirtualTime) {
-  @account.wake(virtual_time)
-  @horizon = @horizon.after_waking(virtual_time, @in_flight)
 }
 
 // T is the caller's own description of an item.
@@ -182,7 +147,7 @@ pub fn Scheduler.add_client(edit self, weights: Weights = Weights {}) -> ClientI
   claim @keeps_others(old self, result) and @clocks() == (old self).clocks()
   claim @time == old @time and not @is_paused(result) and @horizon(result) == Horizon {}
 
-  @clients.push(Client { account: Account(weights, @units), queue: Deque() })
+  @clients.push(Client(weights, @units))
   @lineup.add_client()
   ClientId { index: @clients.size - 1 }
 }
@@ -220,17 +185,12 @@ internal fn Scheduler.enqueue(
 
   @advance_clock(now)
   edit client = @clients[id.index]
-
-  // Room is made now so that `admit` needn't allocate.
-  client.room = max(client.room, client.in_flight + client.queue.size + 1)
-  client.account.make_room(min(client.room, @depth))
   submission_number = @submitted
   if client.queue.is_empty() and not client.is_paused {
-    client.wake(@virtual_time)
-    @lineup.insert(Entry { start: client.account.clock.start, submission_number, client: id.index })
+    client.come_back(id.index, submission_number, @virtual_time, edit @lineup)
   }
 
-  client.queue.push_back(Waiting { item, estimate, skips, submission_number, submitted_at: now })
+  client.enqueue(Waiting { item, estimate, skips, submission_number, submitted_at: now }, @depth)
   @submitted += 1
   @waiting += 1
 }
@@ -298,8 +258,8 @@ pub fn Scheduler.admit(edit self, now: Time) -> (T, Ticket)? fails ClockWentBack
   // It's charged from its own client's horizon, which counts only that client's admissions.
   claim if succeeds and result is some((_, ticket)) {
     id = ticket.client
-    in_flight = min(@clients[id.index].in_flight, @depth - 1)
-    @horizon(id) == (old self).horizon(id).after_admission(@virtual_time, in_flight)
+    in_flight = @clients[id.index].in_flight
+    @horizon(id) == (old self).horizon(id).after_admission(@virtual_time, in_flight, @depth)
       and ticket.horizon == @horizon(id).point
       and @latest_finish == old @latest_finish
   }
@@ -309,23 +269,10 @@ pub fn Scheduler.admit(edit self, now: Time) -> (T, Ticket)? fails ClockWentBack
   first = try @lineup.first()
   @virtual_time = max(@virtual_time, first.start)
   edit client = @clients[first.client]
-  Waiting { item, estimate, skips, submitted_at, .. } =
-    client.queue.pop_front() else panic("an entry has an item")
-  client.in_flight += 1
-
-  // The virtual time can't move while every place is taken, so the last one needs no reach.
-  client.horizon = client.horizon.after_admission(@virtual_time, min(client.in_flight, @depth - 1))
-  horizon = client.horizon.point
-  charge_index = client.account.charge(estimate, horizon)
-  waited = now - submitted_at
-  client.total_wait += waited
-  client.longest_wait = max(client.longest_wait, waited)
-  if client.queue.first() is some(next) {
-    @lineup.replace_first(Entry {
-      ..first,
-      start: client.account.clock.start,
-      submission_number: next.submission_number,
-    })
+  Admitted { item, estimate, skips, waited, charge_index } =
+    client.admit(@virtual_time, @depth, now)
+  if client.next_entry(first.client) is some(next) {
+    @lineup.replace_first(next)
   } else {
     @lineup.remove_first()
   }
@@ -333,7 +280,7 @@ pub fn Scheduler.admit(edit self, now: Time) -> (T, Ticket)? fails ClockWentBack
   @waiting -= 1
   @in_flight += 1
   id = ClientId { index: first.client }
-  virtual_start = first.start
+  (virtual_start, horizon) = (first.start, client.horizon.point)
   (item, Ticket { client: id, estimate, virtual_start, waited, skips, horizon, charge_index })
 }
 
@@ -370,27 +317,12 @@ pub fn Scheduler.complete(edit self, take ticket: Ticket, actual: Demand) {
 
   edit client = @clients[ticket.client.index]
   estimated_start = client.account.clock.start
-  client.account.correct(ticket.charge_index, ticket.estimate, actual)
-  client.in_flight -= 1
-  client.completed += 1
+  client.complete(ticket.charge_index, ticket.estimate, actual)
   start = client.account.clock.start
-  if start != estimated_start and not client.queue.is_empty() and not client.is_paused {
-    @lineup.move(ticket.client.index, start)
-  }
-
-  if client.in_flight == 0 {
-    @latest_finish = max(@latest_finish, start)
-    if client.queue.is_empty() and client.room > spare_room {
-      client.queue = Deque()
-      client.account.free_room()
-      client.room = 0
-    }
-  }
-
+  if start != estimated_start and not client.is_idle() { @lineup.move(ticket.client.index, start) }
+  if client.in_flight == 0 { @latest_finish = max(@latest_finish, start) }
   @in_flight -= 1
-
-  // Held items don't count as work, or a long pause would keep the other clients' debts alive.
-  if @in_flight == 0 and @lineup.is_empty() { @virtual_time = max(@virtual_time, @latest_finish) }
+  forget_debts_if_done(edit @virtual_time, @latest_finish, @in_flight, @lineup)
 }
 
 // Holds the client's waiting items, and any that it submits, until it's resumed. Those in flight go
@@ -407,11 +339,11 @@ pub fn Scheduler.pause(edit self, id: ClientId) {
     == Clocks { ..(old self).clocks(), virtual_time: @virtual_time_after(old @virtual_time) }
 
   edit client = @clients[id.index]
-  if client.is_paused { return }
+  was_idle = client.is_idle()
   client.is_paused = true
-  if client.queue.is_empty() { return }
+  if was_idle { return }
   @lineup.remove(id.index)
-  if @in_flight == 0 and @lineup.is_empty() { @virtual_time = max(@virtual_time, @latest_finish) }
+  forget_debts_if_done(edit @virtual_time, @latest_finish, @in_flight, @lineup)
 }
 
 // Lets the client's items be admitted again, from the oldest. The pause counts as idle time, so the
@@ -427,8 +359,7 @@ pub fn Scheduler.resume(edit self, id: ClientId) {
   if not client.is_paused { return }
   client.is_paused = false
   submission_number = client.queue.first()?.submission_number else return
-  client.wake(@virtual_time)
-  @lineup.insert(Entry { start: client.account.clock.start, submission_number, client: id.index })
+  client.come_back(id.index, submission_number, @virtual_time, edit @lineup)
 }
 
 pub fn Scheduler.is_paused(self, id: ClientId) -> Bool {
@@ -464,6 +395,19 @@ pub fn Scheduler.report(self, id: ClientId) -> Report {
 fn Scheduler.advance_clock(edit self, now: Time) {
   if now < @time { fail ClockWentBack { latest: @time, given: now } }
   @time = now
+}
+
+// Once all work is done, the virtual time catches up with every clock, so nobody is in debt. Held
+// items don't count as work, or a long pause would keep the other clients' debts alive.
+//
+// It takes fields and not the Scheduler, whose claims don't hold until this has run.
+fn forget_debts_if_done(
+  edit virtual_time: VirtualTime,
+  latest_finish: VirtualTime,
+  in_flight: Size,
+  lineup: Lineup,
+) {
+  if in_flight == 0 and lineup.is_empty() { virtual_time = max(virtual_time, latest_finish) }
 }
 
 // The claims above are written in these terms.

@@ -324,7 +324,8 @@ pub fn PaddedRun.admit(edit self, now: Time) {
     admission_keeps_trailing(
       horizon,
       @scheduler.virtual_time,
-      min(in_flight + 1, @scheduler.depth - 1),
+      in_flight + 1,
+      @scheduler.depth,
       due,
       @cost,
     )

@@ -6,7 +6,7 @@
 // virtual time can run k items ahead of what it really owes. So it has to trail by k, or the client
 // would pay for its own padding.
 
-import ./resources { VirtualTime }
+import ./resources { Depth, VirtualTime }
 
 pub data Horizon {
   point: VirtualTime = 0,
@@ -21,8 +21,16 @@ pub data Horizon {
 }
 
 // `virtual_time` and `in_flight` include the item that's being admitted.
-pub fn Horizon.after_admission(self, virtual_time: VirtualTime, in_flight: Size) -> Horizon {
-  reach = max(@reach - 1, in_flight)
+pub fn Horizon.after_admission(
+  self,
+  virtual_time: VirtualTime,
+  in_flight: Size,
+  depth: Depth,
+) -> Horizon {
+  claim result.reach == max(@reach - 1, if in_flight < depth { in_flight } else { depth - 1 })
+
+  // The virtual time can't move while every place is taken, so the last one needs no reach.
+  reach = max(@reach - 1, min(in_flight, depth - 1))
   if @left_in_round > 0 {
     return Horizon { ..self, left_in_round: @left_in_round - 1, reach }
   }

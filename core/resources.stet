@@ -6,6 +6,9 @@ pub type Resource = processor | disk | graphics
 // A length of time, in whatever unit the caller's clock counts.
 pub type Ticks = Size
 
+// A reading of the caller's clock, in ticks.
+pub type Time = Int where it >= 0
+
 // The ticks that one item needs of each resource, or that it consumed.
 pub data Demand { processor: Ticks = 0, disk: Ticks = 0, graphics: Ticks = 0 }
 
@@ -53,6 +56,9 @@ pub fn Units.of(self, resource: Resource) -> UnitCount {
     :graphics => @graphics
   }
 }
+
+// The most items that may be in flight, which means admitted and not yet completed.
+pub type Depth = Int where it >= 1
 
 // It's wide enough to count 2^87 ticks, so a clock never has to wrap or be reset.
 pub type VirtualTime = i128

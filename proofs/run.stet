@@ -59,11 +59,17 @@ proof fn admission_keeps_trailing(
   horizon: Horizon,
   virtual_time: VirtualTime,
   in_flight: Size,
+  depth: Depth,
   due: Int,
   cost: Int,
 ) {
   require cost >= 0 and trails(horizon, virtual_time, due, cost)
-  claim trails(horizon.after_admission(virtual_time, in_flight), virtual_time, due + cost, cost)
+  claim trails(
+    horizon.after_admission(virtual_time, in_flight, depth),
+    virtual_time,
+    due + cost,
+    cost,
+  )
 }
 
 proof fn padding_adds_up(charges: [Charge], exact: [Charge], padding: Int) {
