@@ -202,66 +202,26 @@ pub fn Scheduler.admit(edit self, now: Time) -> (T, Ticket)? fails ClockWentBack
   claim fails == (now < old @time)
   claim if fails { identical(self, old self) }
   claim @time == max(old @time, now)
-  claim if succeeds and result is none {
-    identical(@clients, old @clients) and @clocks() == (old self).clocks()
-  }
+  claim @in_flight == old @in_flight + if succeeds and result is not none { 1 } else { 0 }
 
-  // It admits whenever there's room and work.
+  // It admits whenever there's room and work, and never a paused client's item.
   claim if succeeds {
     (result is not none) == (old @in_flight < @depth and (old self).has_work())
   }
 
-  // A paused client's item is never admitted.
   claim if succeeds and result is some((_, ticket)) {
     not (old self).is_paused(ticket.client) and not @is_paused(ticket.client)
   }
 
-  claim @in_flight == old @in_flight + if succeeds and result is not none { 1 } else { 0 }
-
-  // No unpaused client has an earlier virtual start, or the same one and an older item.
-  claim if succeeds and result is some((_, ticket)) {
-    submission_number = (old self).queue(ticket.client)[0].submission_number
-    ticket.virtual_start == (old self).account(ticket.client).clock.start
-      and every rival in old @clients {
-        rival.queue.size == 0
-          or rival.is_paused
-          or (ticket.virtual_start, submission_number)
-            <= (rival.account.clock.start, rival.queue.items()[0].submission_number)
-      }
-  }
-
-  // The item is the oldest of its client's, and only that client is charged for it.
   claim if succeeds and result is some((item, ticket)) {
-    id = ticket.client
-    oldest = (old self).queue(id)[0]
-    identical(item, oldest.item)
-      and identical(@queue(id), (old self).queue(id)[1..])
-      and ticket.estimate == oldest.estimate
-      and ticket.skips == oldest.skips
-      and ticket.waited == now - oldest.submitted_at
-      and @account(id)
-        .is_charged((old self).account(id), ticket.charge_index, ticket.estimate, ticket.horizon)
-      and @virtual_time == max(old @virtual_time, ticket.virtual_start)
-      and @keeps_others(old self, id)
+    (old self).has_earliest_start(ticket)
+      and @has_taken_oldest(old self, item, ticket, now)
+      and @has_charged(old self, ticket)
+      and @has_tallied(old self, ticket)
   }
 
-  claim if succeeds and result is some((_, ticket)) {
-    before = (old self).tally(ticket.client)
-    @tally(ticket.client) == Tally {
-      total_wait: before.total_wait + ticket.waited,
-      longest_wait: max(before.longest_wait, ticket.waited),
-      in_flight: before.in_flight + 1,
-      completed: before.completed,
-    }
-  }
-
-  // It's charged from its own client's horizon, which counts only that client's admissions.
-  claim if succeeds and result is some((_, ticket)) {
-    id = ticket.client
-    in_flight = @clients[id.index].in_flight
-    @horizon(id) == (old self).horizon(id).after_admission(@virtual_time, in_flight, @depth)
-      and ticket.horizon == @horizon(id).point
-      and @latest_finish == old @latest_finish
+  claim if succeeds and result is none {
+    identical(@clients, old @clients) and @clocks() == (old self).clocks()
   }
 
   @advance_clock(now)
@@ -480,6 +440,57 @@ spec fn Scheduler.wakes_if(self, is_back: Bool, before: Scheduler<T>, id: Client
         and clock.charges == old_clock.charges
         and @horizon(id) == before.horizon(id)
     }
+}
+
+// No unpaused client has an earlier virtual start, or the same one and an older item.
+spec fn Scheduler.has_earliest_start(self, ticket: Ticket) -> Bool {
+  submission_number = @queue(ticket.client)[0].submission_number
+  ticket.virtual_start == @account(ticket.client).clock.start and every rival in @clients {
+    rival.queue.size == 0
+      or rival.is_paused
+      or (ticket.virtual_start, submission_number)
+        <= (rival.account.clock.start, rival.queue.items()[0].submission_number)
+  }
+}
+
+// The item was the oldest of its client's, and no other client is touched.
+spec fn Scheduler.has_taken_oldest(
+  self,
+  before: Scheduler<T>,
+  item: T,
+  ticket: Ticket,
+  now: Time,
+) -> Bool {
+  id = ticket.client
+  oldest = before.queue(id)[0]
+  identical(item, oldest.item)
+    and identical(@queue(id), before.queue(id)[1..])
+    and ticket.estimate == oldest.estimate
+    and ticket.skips == oldest.skips
+    and ticket.waited == now - oldest.submitted_at
+    and @keeps_others(before, id)
+}
+
+// The estimate is charged from its own client's horizon, which counts only that client's
+// admissions.
+spec fn Scheduler.has_charged(self, before: Scheduler<T>, ticket: Ticket) -> Bool {
+  id = ticket.client
+  in_flight = @clients[id.index].in_flight
+  @account(id).is_charged(before.account(id), ticket.charge_index, ticket.estimate, ticket.horizon)
+    and @horizon(id) == before.horizon(id).after_admission(@virtual_time, in_flight, @depth)
+    and ticket.horizon == @horizon(id).point
+    and @virtual_time == max(before.virtual_time, ticket.virtual_start)
+    and @latest_finish == before.latest_finish
+}
+
+spec fn Scheduler.has_tallied(self, before: Scheduler<T>, ticket: Ticket) -> Bool {
+  tally = before.tally(ticket.client)
+  @tally(ticket.client) == Tally {
+    total_wait: tally.total_wait + ticket.waited,
+    longest_wait: max(tally.longest_wait, ticket.waited),
+    in_flight: tally.in_flight + 1,
+    completed: tally.completed,
+  }
 }
 
 // Nobody's items are lost, repeated or reordered, and their waits go on.
