@@ -5,9 +5,21 @@
 // the refund would be simpler, but the estimate may have hidden that the client was idle or behind,
 // and the refund would then pay for its later items.
 //
-// So the reading is kept as a stack of layers, one for each estimate. Those from any one upward add
-// up to what the clock would read if it had begun there. A refund drains its own layer and those
-// below it, and can't touch what the later charges come to by themselves.
+// So the reading is kept in pieces, which add up to it: a stack of layers, one for each estimate,
+// and a `top`. A piece's place says which refunds can take it. A refund drains its own layer and
+// then those below, so it never gets what's in a later layer or the top. For example:
+//
+//                                  A's layer   B's layer   top   reading
+//   A is estimated at 100                100                 0       100
+//   B is estimated at 30                 100          30     0       130
+//   The client comes back at 50           80           0    50       130
+//   B consumed 10, and is due 20          60           0    50       110
+//   A consumed 10, and is due 90           0           0    50        50
+//
+// Coming back doesn't move this clock, which is already past 50. But from then on no refund may
+// take it below 50, so that much moves to the top. B's refund finds its own layer empty, and comes
+// out of A's. A's refund finds only 60. With exact estimates the client would have been idle from
+// 20 to 50, so the other 30 stay lost.
 part proofs/clock
 
 import ./layers { Cost, Layer, are_linked, drain, total }
@@ -99,7 +111,10 @@ pub fn VirtualClock.settle(edit self, charge_index: Size, estimate: Cost, cost: 
   if 2 * @settled > @count { @pack() }
 }
 
-// What the clock read up to `charge.from` now rests on this charge, so it moves to the top.
+// After this charge, no refund of an earlier one may take the clock below `charge.from`. So the
+// top, which those refunds can't reach, is raised to that. The layers are drained by as much as it
+// rises, or the same time would be counted twice. If they run out, the clock was behind, and moves
+// up.
 fn VirtualClock.add(edit self, charge: Charge) {
   claim @charges == old @charges + [charge] and @start == max(old @start, charge.from) + charge.cost
   claim @count == old @count
@@ -141,19 +156,24 @@ fn VirtualClock.pack(edit self) {
   @top += amount
 }
 
+// Returns where a pending estimate's layer is.
 fn VirtualClock.position_of(self, charge_index: Size, estimate: Cost) -> Size {
   claim result < @count and @layers[result].charge_index == charge_index
   claim @layers[result].estimate == estimate
 
-  // Items usually complete in order, so the likely one is tried before the rest are halved.
-  var low = 0, high = @count, at = if @likely_next < @count { @likely_next } else { 0 }
-  while low < high {
-    invariant 0 <= low and high <= @count and (low >= high or at < @count)
+  // Items usually complete in order, so a guess saves most searches.
+  guess = if @likely_next < @count { @likely_next } else { 0 }
+  layers = @layers[..@count]
+  at = if layers.get(guess)?.charge_index == charge_index {
+    guess
+  } else {
+    layers.partition_point(layer => layer.charge_index < charge_index)
+  }
 
-    layer = @layers[at]
-    if layer.charge_index == charge_index and layer.estimate == estimate { return at }
-    if layer.charge_index < charge_index { low = at + 1 } else { high = at }
-    at = (low + high) / 2
+  if layers.get(at) is some(layer)
+      and layer.charge_index == charge_index
+      and layer.estimate == estimate {
+    return at
   }
 
   panic("a ticket goes back to the scheduler that issued it")

@@ -1,3 +1,21 @@
+fn VirtualClock.amounts(self) -> List<i128> { @layers[..@count].map(layer => i128(layer.amount)) }
+
+test "the example at the top of clock.stet" {
+  var clock = VirtualClock()
+  clock.make_room(2)
+  (a, b) = (clock.charge_estimate(0, 100), clock.charge_estimate(0, 30))
+  expect clock.amounts() == [100, 30] and clock.top == 0 and clock.start == 130
+
+  clock.charge(50, cost: 0)
+  expect clock.amounts() == [80, 0] and clock.top == 50 and clock.start == 130
+
+  clock.settle(b, estimate: 30, cost: 10)
+  expect clock.amounts() == [60, 0] and clock.top == 50 and clock.start == 110
+
+  clock.settle(a, estimate: 100, cost: 10)
+  expect clock.amounts().sum() == 0 and clock.top == 50 and clock.start == 50
+}
+
 // A step that settles picks one of the pending charges, and the oldest if it has no pick.
 type Step = charge(u16, u8) | estimate(u16, u8) | settle(u8?, u8)
 

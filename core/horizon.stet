@@ -5,6 +5,12 @@
 // purpose and save up its turns. But while k of its items are in flight at twice their cost, the
 // virtual time can run k items ahead of what it really owes. So it has to trail by k, or the client
 // would pay for its own padding.
+//
+// To save keeping the last k virtual times, it moves in rounds of k admissions. With three items
+// always in flight, it trails by three to five:
+//
+//   Virtual time at each admission   10  20  30 | 40  50  60 | 70
+//   Horizon                           0   0   0 | 10  10  10 | 40
 
 import ./resources { Depth, VirtualTime }
 
@@ -30,16 +36,19 @@ pub fn Horizon.after_admission(
   claim result.reach == max(@reach - 1, if in_flight < depth { in_flight } else { depth - 1 })
 
   // The virtual time can't move while every place is taken, so the last one needs no reach.
-  reach = max(@reach - 1, min(in_flight, depth - 1))
+  next_reach = max(@reach - 1, min(in_flight, depth - 1))
   if @left_in_round > 0 {
-    return Horizon { ..self, left_in_round: @left_in_round - 1, reach }
+    return Horizon { ..self, left_in_round: @left_in_round - 1, reach: next_reach }
   }
 
+  // This item begins a round, which has to last until the client has caught up with `virtual_time`.
+  // Only the estimates of earlier items can have pushed that on, so its length is the reach from
+  // before this one.
   Horizon {
     point: @round_start,
     round_start: virtual_time,
     left_in_round: max(@reach - 1, 0),
-    reach,
+    reach: next_reach,
   }
 }
 

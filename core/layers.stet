@@ -1,4 +1,9 @@
 // A clock's reading, split into a stack of amounts so that a refund is quick to work out.
+// clock.stet says what the amounts mean.
+//
+// A drain empties layers from the top down. Draining 12 from [9, 5, 3, 2] leaves [7, 0, 0, 0], and
+// sets `empty_from` to 1 in the three empty layers. The next drain then jumps from any of those
+// straight to the 7. Without the jumps, each refund could pass every item in flight.
 part proofs/layers
 
 import ./resources { VirtualTime }

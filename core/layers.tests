@@ -1,3 +1,11 @@
+test "the example at the top of layers.stet" {
+  var layers = List<Layer>()
+  for amount in [9, 5, 3, 2] { layers.push(Layer { amount, empty_from: layers.size }) }
+  expect drain(edit layers, 12) == 12
+  expect layers.map(layer => Int(layer.amount)) == [7, 0, 0, 0]
+  expect layers.map(layer => Int(layer.empty_from)) == [0, 1, 1, 1]
+}
+
 // A step that drains picks how many of the layers it's given.
 type Step = push(u8) | drain(u8, u8)
 
