@@ -3,6 +3,9 @@
 // A resource has one or more units, and each works on one item at a time. Call `start_unit` when a
 // unit may have something to do, and `finish_unit` when it's done. `start` and `finish` are the
 // same for unit 0.
+//
+// Each layer has its own words. The scheduler admits an item and completes it, once. In between, a
+// unit starts it and finishes it at each resource that it visits.
 
 pub module
 
@@ -18,7 +21,9 @@ pub type Skips = resources.Skips
 // An item that has been through all the resources that it visits.
 pub data Completed<T: Owned> { client: ClientId, item: T, actual: Demand, waited: Time }
 
-// `finish` was called when unit 0 had no item, and changed nothing.
+// `finish` was called when unit 0 had no item, and changed nothing. It's the same mistake as
+// IdleUnit, without the unit. Callers name it in their lists of failures, so the two can't be
+// merged.
 pub data NotRunning { resource: Resource }
 
 NotRunning is Shown {
@@ -170,13 +175,13 @@ pub fn Pipeline.report(self, id: ClientId) -> Report { @scheduler.report(id) }
 // possible. That's the only time that `now` is read.
 pub fn Pipeline.start_unit(edit self, resource: Resource, unit: Int, now: Time) -> edit T?
     fails ClockWentBack | UnknownUnit {
-  slot = try @begin(resource, @known_unit(resource, unit), now)
+  slot = try @start_known_unit(resource, @known_unit(resource, unit), now)
   (try @flights[slot]).item
 }
 
 // Starts unit 0, which always exists.
 pub fn Pipeline.start(edit self, resource: Resource, now: Time) -> edit T? fails ClockWentBack {
-  slot = try @begin(resource, 0, now)
+  slot = try @start_known_unit(resource, 0, now)
   (try @flights[slot]).item
 }
 
@@ -194,7 +199,7 @@ pub inline fn Pipeline.finish_unit(
 
   known = @known_unit(resource, unit)
   if @running(resource)[known] is none { fail IdleUnit { resource, unit } }
-  @end(resource, known, ticks)
+  @finish_busy_unit(resource, known, ticks)
 }
 
 // Finishes unit 0, which always exists.
@@ -204,7 +209,7 @@ pub fn Pipeline.finish(edit self, resource: Resource, ticks: Ticks) -> Completed
   claim if fails { identical(self, old self) }
 
   if @running(resource)[0] is none { fail NotRunning { resource } }
-  @end(resource, 0, ticks)
+  @finish_busy_unit(resource, 0, ticks)
 }
 
 fn Pipeline.known_unit(self, resource: Resource, unit: Int) -> Size fails UnknownUnit {
@@ -216,7 +221,10 @@ fn Pipeline.known_unit(self, resource: Resource, unit: Int) -> Size fails Unknow
 internal fn Pipeline.running(self, resource: Resource) -> [Size?] { @stages[Int(resource)].running }
 
 // Returns the slot of the item that the unit begins.
-inline fn Pipeline.begin(edit self, resource: Resource, unit: Size, now: Time) -> Size?
+//
+// This, `finish_unit`, `finish_busy_unit` and `ReadyQueue.pop` are inline for speed. A caller that
+// names its resource, as the replay does, then gets code for just that one.
+inline fn Pipeline.start_known_unit(edit self, resource: Resource, unit: Size, now: Time) -> Size?
     fails ClockWentBack {
   proved require unit < @running(resource).size
 
@@ -255,7 +263,7 @@ inline fn Pipeline.begin(edit self, resource: Resource, unit: Size, now: Time) -
   }
 
   if @running(resource)[unit] is not none { return none }
-  if resource == :processor { return @admit(unit, now) }
+  if resource == :processor { return @admit_to_processor(unit, now) }
 
   prove every slot, held in @flights {
     if held is some(flight) and flight.is_ready_for(resource) {
@@ -273,7 +281,7 @@ inline fn Pipeline.begin(edit self, resource: Resource, unit: Size, now: Time) -
 }
 
 // Admits the scheduler's next item to a free processor, and returns its slot.
-fn Pipeline.admit(edit self, unit: Size, now: Time) -> Size? fails ClockWentBack {
+fn Pipeline.admit_to_processor(edit self, unit: Size, now: Time) -> Size? fails ClockWentBack {
   proved require unit < @running(:processor).size and @running(:processor)[unit] is none
 
   (item, ticket) = try @scheduler.admit(now)
@@ -287,7 +295,12 @@ fn Pipeline.admit(edit self, unit: Size, now: Time) -> Size? fails ClockWentBack
 }
 
 // Takes the item off a busy unit.
-inline fn Pipeline.end(edit self, resource: Resource, unit: Size, ticks: Ticks) -> Completed<T>? {
+inline fn Pipeline.finish_busy_unit(
+  edit self,
+  resource: Resource,
+  unit: Size,
+  ticks: Ticks,
+) -> Completed<T>? {
   proved require unit < @running(resource).size and @running(resource)[unit] is not none
 
   spec at = (old self).running(resource)[unit] else 0
@@ -324,7 +337,7 @@ inline fn Pipeline.end(edit self, resource: Resource, unit: Size, ticks: Ticks) 
   }
 
   @vacant.push(slot)
-  complete(edit @scheduler, @flights[slot].take() else panic("a running item is in flight"))
+  complete_flight(edit @scheduler, @flights[slot].take() else panic("a running item is in flight"))
 }
 
 internal fn next_visit(skips: Skips, after: Resource) -> Resource? {
@@ -348,7 +361,8 @@ fn with_ticks(demand: Demand, resource: Resource, ticks: Ticks) -> Demand {
   }
 }
 
-fn complete<T: Owned>(edit scheduler: Scheduler<T>, take flight: Flight<T>) -> Completed<T> {
+// Gives the scheduler back the ticket of an item that has finished its last visit.
+fn complete_flight<T: Owned>(edit scheduler: Scheduler<T>, take flight: Flight<T>) -> Completed<T> {
   Flight { item, ticket, actual, .. } = take flight
   completed = Completed { client: ticket.client, item, actual, waited: ticket.waited }
   scheduler.complete(ticket, actual)

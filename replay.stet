@@ -178,28 +178,31 @@ fn Replay.step(edit self, now: Time) {
   }
 
   // A job that needs no ticks of the processor goes as far as it can before the next is admitted.
-  while @start(:processor, now) {
+  while @start_free_unit(:processor, now) {
     if @is_due(:processor, now) { @move_on(now) }
   }
 }
 
 // Takes the jobs that are in flight as far as they can go in this tick.
+//
+// The steps below are inline so that each resource gets its own copy, with its tests of `resource`
+// worked out. That's also why this isn't a loop over the resources.
 fn Replay.move_on(edit self, now: Time) {
-  @finish_due(:processor, now)
-  @finish_and_start(:disk, now)
-  @finish_and_start(:graphics, now)
+  @finish_due_units(:processor, now)
+  @finish_and_start_units(:disk, now)
+  @finish_and_start_units(:graphics, now)
 }
 
 // A job that needs no ticks here goes straight on, and may complete now too.
-inline fn Replay.finish_and_start(edit self, resource: Resource, now: Time) {
+inline fn Replay.finish_and_start_units(edit self, resource: Resource, now: Time) {
   loop {
-    @finish_due(resource, now)
-    if not @start(resource, now) { return }
+    @finish_due_units(resource, now)
+    if not @start_free_unit(resource, now) { return }
   }
 }
 
 // Returns whether one of the resource's units began a job.
-inline fn Replay.start(edit self, resource: Resource, now: Time) -> Bool {
+inline fn Replay.start_free_unit(edit self, resource: Resource, now: Time) -> Bool {
   edit pool = @pools[Int(resource)]
   unit = pool.free.last() else return false
   job = @pipeline.start_unit(resource, unit, now) else return false
@@ -223,7 +226,7 @@ fn Replay.is_due(self, resource: Resource, now: Time) -> Bool {
   @pools[Int(resource)].running.peek()?.ends_at == i128(now)
 }
 
-inline fn Replay.finish_due(edit self, resource: Resource, now: Time) {
+inline fn Replay.finish_due_units(edit self, resource: Resource, now: Time) {
   while @is_due(resource, now) {
     edit pool = @pools[Int(resource)]
     Running { job, unit, .. } = pool.running.pop(ends_sooner) else panic("a job is due")
