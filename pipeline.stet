@@ -212,6 +212,12 @@ pub fn Pipeline.finish(edit self, resource: Resource, ticks: Ticks) -> Completed
   @finish_busy_unit(resource, 0, ticks)
 }
 
+// The items that are ready for a resource and that no unit has started, in no particular order.
+internal fn Pipeline.queued_for<T: Owned + Copy>(self, resource: Resource) -> List<T> {
+  entries = @stages[Int(resource)].ready.unordered()
+  entries.map(entry => @flights[entry.slot]?.item else panic("a ready item is in flight"))
+}
+
 fn Pipeline.known_unit(self, resource: Resource, unit: Int) -> Size fails UnknownUnit {
   if not (0 <= unit < @running(resource).size) { fail UnknownUnit { resource, unit } }
   unit
@@ -340,7 +346,7 @@ inline fn Pipeline.finish_busy_unit(
   complete_flight(edit @scheduler, @flights[slot].take() else panic("a running item is in flight"))
 }
 
-internal fn next_visit(skips: Skips, after: Resource) -> Resource? {
+fn next_visit(skips: Skips, after: Resource) -> Resource? {
   // It's the first later resource that isn't skipped.
   claim if result is some(next) { Int(next) > Int(after) and not skips.has(next) }
   claim every later: Resource {

@@ -4,7 +4,7 @@
 pub module
 
 import ./drfq { ClientId, Demand, Depth, Report, Resource, Time, Units, Weights }
-import ./pipeline { Pipeline, Skips, next_visit }
+import ./pipeline { Pipeline, Skips }
 
 // `client` is a position in the list of clients.
 pub data Job { client: Size, arrives_at: Time = 0, estimate: Demand, actual: Demand }
@@ -101,7 +101,10 @@ fn play<J: Playable>(
     replay.step(Int(now)) catch _ { panic("events come in order, and only running jobs end") }
   }
 
-  for job in 0..jobs.size { replay.end_wait(job, until) }
+  for resource in Resource.all {
+    for job in replay.pipeline.queued_for(resource) { replay.end_wait(job, resource, until) }
+  }
+
   reports = replay.ids.map(id => replay.pipeline.report(id))
   ServerOutcome { reports, completed_at: take replay.completed_at, waits: take replay.waits }
 }
@@ -114,8 +117,8 @@ type Replay<J: Playable> {
   completed_at: List<Time?>,
   waits: List<Waits>,
 
-  // For each job, the queue that it's in, if it's waiting for the disk or graphics.
-  queued: List<Queued?>,
+  // For each job, when a unit last finished it, which is when any wait for the next one began.
+  ready_at: List<Time>,
 
   // The jobs that are still to arrive, with the next one last.
   to_arrive: List<Size>,
@@ -123,8 +126,6 @@ type Replay<J: Playable> {
   // One for each resource.
   pools: [Pool; 3],
 }
-
-type Queued { resource: Resource, since: Time }
 
 // A resource's units. Each is either free or running a job.
 type Pool { free: List<Size>, running: Heap<Running> = Heap() }
@@ -150,7 +151,7 @@ fn Replay.new(clients: [Weights], jobs: [J], depth: Depth, units: Units) -> Repl
     ids,
     completed_at: List.filled(jobs.size, none),
     waits: List.filled(clients.size, Waits {}),
-    queued: List.filled(jobs.size, none),
+    ready_at: List.filled(jobs.size, 0),
     to_arrive,
     pools: [Pool(units.processor), Pool(units.disk), Pool(units.graphics)],
   }
@@ -209,17 +210,17 @@ inline fn Replay.start_free_unit(edit self, resource: Resource, now: Time) -> Bo
   ends_at = i128(now) + @jobs[job].base().actual.of(resource)
   pool.running.push(Running { job, unit, ends_at }, ends_sooner)
   _ = pool.free.pop()
-
-  // The scheduler reports the wait for a processor.
-  if resource != :processor { @end_wait(job, now) }
+  @end_wait(job, resource, now)
   true
 }
 
-// Adds the time that a job has been queued, if it is, to its client's waits.
-inline fn Replay.end_wait(edit self, job: Size, now: Time) {
-  Queued { resource, since } = @queued[job].take() else return
+// Adds the time that a job has been queued for a resource to its client's waits.
+inline fn Replay.end_wait(edit self, job: Size, resource: Resource, now: Time) {
+  // The scheduler reports the wait for a processor.
+  if resource == :processor { return }
   edit waits = @waits[@jobs[job].base().client]
-  if resource == :disk { waits.disk += now - since } else { waits.graphics += now - since }
+  wait = now - @ready_at[job]
+  if resource == :disk { waits.disk += wait } else { waits.graphics += wait }
 }
 
 fn Replay.is_due(self, resource: Resource, now: Time) -> Bool {
@@ -234,8 +235,8 @@ inline fn Replay.finish_due_units(edit self, resource: Resource, now: Time) {
     ticks = @jobs[job].base().actual.of(resource)
     if @pipeline.finish_unit(resource, unit, ticks) is some(completed) {
       @completed_at[completed.item] = now
-    } else if next_visit(@jobs[job].skipped(), resource) is some(next) {
-      @queued[job] = Queued { resource: next, since: now }
+    } else {
+      @ready_at[job] = now
     }
   }
 }

@@ -49,6 +49,10 @@ pub inline fn ReadyQueue.pop(edit self) -> Ready? {
   @overtaken.pop(is_earlier)
 }
 
+pub fn ReadyQueue.unordered(self) -> List<Ready> {
+  @in_order.map(entry => entry) + @overtaken.unordered()
+}
+
 fn is_earlier(a: Ready, b: Ready) -> Bool { a.admission_number < b.admission_number }
 
 // How many times the queue has this entry.

@@ -14,6 +14,7 @@ test "entries come out lowest first, in whatever order they went in" (steps: Lis
     }
   }
 
+  expect queue.unordered().sorted_by(each => -each.admission_number) == sorted
   while sorted.pop() is some(entry) { expect queue.pop() == entry }
   expect queue.pop() is none
 }
