@@ -51,7 +51,7 @@ pub unique type Ticket {
   // Which of its client's charges is its estimate.
   internal readonly charge_index: Size,
 
-  // Its client's horizon when the item was admitted, which proved.stet counts passes by.
+  // Its client's horizon when the item was admitted, which the proofs about whole runs read.
   internal readonly horizon: VirtualTime,
 }
 
