@@ -13,8 +13,8 @@ data Item {
   submitted_at: Int,
   status: Status = :waiting,
   start: i128 = 0,
-  // Its position in its client's charges.
-  charge: Size = 0,
+  // Its index in its client's charges.
+  charge_index: Size = 0,
   waited: Int = 0,
 }
 
@@ -154,7 +154,7 @@ fn Plain.admit(edit self, now: Int) -> Int? {
     ..item,
     status: :in_flight,
     start,
-    charge: client.charges.size - 1,
+    charge_index: client.charges.size - 1,
     waited: now - item.submitted_at,
   }
 
@@ -165,11 +165,11 @@ fn Plain.complete(edit self, at: Int, actual: Demand) {
   item = @items[at]
   @items[at] = Item { ..item, demand: actual, status: :completed }
   edit client = @clients[item.client]
-  excess = cost_of(client.weights, @units, actual) - client.charges[item.charge].cost
+  excess = cost_of(client.weights, @units, actual) - client.charges[item.charge_index].cost
   if excess > 0 {
     client.charges.push(Charge { cost: excess })
   } else {
-    client.charges[item.charge].cost += excess
+    client.charges[item.charge_index].cost += excess
   }
 
   @catch_up(item.client, was_busy: @is_busy(item.client))
